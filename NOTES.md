@@ -1,0 +1,12 @@
+# Notes
+
+## Open questions about the spec
+- The spec doesn't say what a merge does to the shortlist. The bits don't remember their keys, so a merge can only choose among the keys that the two sketches were keeping. A key that is broad only in the combined streams is estimated properly, but may be missing from the shortlist.
+- The spec doesn't say where "lost in the background noise" begins. Here it's three standard deviations.
+
+## Rules that must always hold
+1. Playing the same song again counts for nothing: repeating a pair never changes the bit array.
+2. It doesn't matter where I count: merged arrays equal the array of the combined streams. Sketches that can't be merged are refused, and left as they were.
+3. An estimate is never negative, and other keys' traffic doesn't inflate it.
+4. I'm never given a number that means nothing: a key whose bits are all set is saturated, and one that is lost in the noise is indistinguishable.
+5. The shortlist never outgrows the size that I chose, and a key that is clearly among the broadest is on it.
