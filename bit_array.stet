@@ -1,0 +1,57 @@
+// The array of bits that all keys share. It keeps count of its set bits, since every estimate needs
+// that to correct for noise.
+
+// The upper limit is that of a List.
+pub type BitCount = Int where 1 <= it <= 1 << 48
+
+pub type BitArray {
+  pub readonly size: BitCount,
+  pub readonly words: List<u64>,
+  pub readonly ones: Int,
+}
+  claim @words.size == @size.ceil_div(64)
+  claim @ones == @words.sum(word => word.count_ones())
+
+pub fn BitArray.new(size: BitCount) -> BitArray {
+  claim result.size == size
+  claim every at in 0..size { not result.has(at) }
+
+  BitArray { size, words: List.filled(size.ceil_div(64), u64(0)), ones: 0 }
+}
+
+pub fn BitArray.has(self, at: Size) -> Bool {
+  require at < @size
+
+  (@words[at / 64] & mask_of(at)) != 0
+}
+
+// Sets a bit, and returns true if it was clear.
+pub fn BitArray.set(edit self, at: Size) -> Bool {
+  require at < @size
+
+  claim @size == old @size
+  claim result == not (old self).has(at)
+  claim if not result { identical(self, old self) }
+  claim every other in 0..@size { @has(other) == (other == at or (old self).has(other)) }
+
+  if @has(at) { return false }
+  @words[at / 64] |= mask_of(at)
+  @ones += 1
+  true
+}
+
+// Sets every bit that is set in `other`.
+pub fn BitArray.merge(edit self, other: BitArray) {
+  require other.size == @size
+
+  claim @size == old @size
+  claim every at in 0..@size { @has(at) == ((old self).has(at) or other.has(at)) }
+
+  for index, word in other.words { @words[index] |= word }
+  @ones = @words.sum(word => word.count_ones())
+}
+
+// Returns the share of the bits that are set, from 0 to 1.
+pub fn BitArray.fill(self) -> F64 { F64(@ones) / F64(@size) }
+
+fn mask_of(at: Size) -> u64 { u64(1) << (at % 64) }

@@ -1,0 +1,34 @@
+// It ends partway through its third word.
+const size = 130
+
+type Position = Int where 0 <= it < size
+
+fn array_of(positions: [Position]) -> BitArray {
+  var bits = BitArray.new(size)
+  for at in positions { _ = bits.set(at) }
+  bits
+}
+
+test "it behaves like a Set" (positions: List<Position>) {
+  var bits = BitArray.new(size), model = Set<Int>()
+  for at in positions {
+    expect bits.set(at) == not model.has(at)
+    model.add(at)
+  }
+
+  expect bits.ones == model.size
+  for at in 0..size { expect bits.has(at) == model.has(at) }
+}
+
+test "a merge is a union" (first: List<Position>, second: List<Position>) {
+  var bits = array_of(first)
+  bits.merge(array_of(second))
+  expect bits == array_of(first + second)
+}
+
+test "the fill runs from 0 to 1, and leaves out the last word's spare bits" {
+  var bits = BitArray.new(size)
+  expect bits.fill() == 0.0
+  for at in 0..size { _ = bits.set(at) }
+  expect bits.fill() == 1.0
+}
