@@ -1,0 +1,67 @@
+// Says which bits of the shared array belong to a key, and which of them a partner sets.
+//
+// A key's portion is made of tiers of equal size. Half of its partners fall in the first tier, a
+// quarter in the second, and so on, so there's always a tier that is neither empty nor full. That
+// lets a few thousand bits count to many millions.
+import siphash
+import splitmix
+import ./bit_array { BitCount }
+
+// A pair's hash has 64 bits. Up to 31 of them choose the tier, and the rest choose the bit in it.
+pub type TierCount = Int where 1 <= it <= 32
+pub type TierBits = Int where 2 <= it <= 1 << 20
+
+pub data Layout {
+  array_bits: BitCount,
+
+  // The standard error of a large estimate is about 0.65 / sqrt(tier_bits) of it.
+  tier_bits: TierBits = 256,
+
+  // Each further tier doubles the number of partners at which a key saturates.
+  tiers: TierCount = 16,
+
+  // Whoever knows the seed can make up a few thousand partners that look like millions.
+  seed: [u8; 16] = [0; 16],
+} where tiers * tier_bits <= array_bits, "the array must have room for one key's portion"
+
+// Stands for the bits of one key.
+internal type Portion { key_hash: u64 }
+
+// One bit of a portion.
+internal data Slot { tier: Size, index: Size }
+
+internal fn Layout.portion_of(self, key: [u8]) -> Portion {
+  Portion { key_hash: siphash.siphash13(@seed, 0, key) }
+}
+
+// The key is part of the hash, so that keys with the same partners don't share their errors.
+internal fn Layout.slot_of(self, portion: Portion, partner: [u8]) -> Slot {
+  claim result.tier < @tiers and result.index < @tier_bits
+
+  hash = siphash.siphash13(@seed, portion.key_hash, partner)
+  Slot { tier: min(hash.trailing_zeros(), @tiers - 1), index: scale(hash, @tier_bits) }
+}
+
+// Returns where a slot is in the shared array.
+internal fn Layout.position(self, portion: Portion, slot: Slot) -> Size {
+  require slot.tier < @tiers, slot.index < @tier_bits
+
+  claim result < @array_bits
+
+  number = u64(slot.tier * @tier_bits + slot.index)
+  scale(splitmix.mix(portion.key_hash ^ (number *% splitmix.increment)), @array_bits)
+}
+
+// Returns the share of a key's partners that fall in a tier. The last tier takes all that are left.
+internal fn Layout.share_of(self, tier: Size) -> F64 {
+  require tier < @tiers
+
+  1.0 / F64(1 << min(tier + 1, @tiers - 1))
+}
+
+// Maps a hash evenly onto 0..count, by its high bits.
+fn scale(hash: u64, count: BitCount) -> Size {
+  claim result < count
+
+  Int(hash.mul_high(u64(count)))
+}
