@@ -52,6 +52,12 @@ internal fn Layout.position(self, portion: Portion, slot: Slot) -> Size {
   scale(splitmix.mix(portion.key_hash ^ (number *% splitmix.increment)), @array_bits)
 }
 
+// The one bit of the array that a pair sets.
+pub spec fn Layout.position_of(self, key: [u8], partner: [u8]) -> Int {
+  portion = @portion_of(key)
+  @position(portion, @slot_of(portion, partner))
+}
+
 // Returns the share of a key's partners that fall in a tier. The last tier takes all that are left.
 internal fn Layout.share_of(self, tier: Size) -> F64 {
   require tier < @tiers
