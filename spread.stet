@@ -5,11 +5,15 @@ pub module
 import ./bit_array
 import ./bit_array { BitArray }
 import ./layout
+import ./reading
+import ./reading { Reading }
 
 pub type BitCount = bit_array.BitCount
 pub type TierBits = layout.TierBits
 pub type TierCount = layout.TierCount
 pub type Layout = layout.Layout
+pub type Spread = reading.Spread
+pub type Estimate = reading.Estimate
 
 pub type Sketch { pub readonly layout: Layout, bits: BitArray }
   claim @bits.size == @layout.array_bits
@@ -44,6 +48,14 @@ pub fn Sketch.add(edit self, key: [u8], partner: [u8]) {
   portion = @layout.portion_of(key)
   slot = @layout.slot_of(portion, partner)
   _ = @bits.set(@layout.position(portion, slot))
+}
+
+// Estimates how many distinct partners a key has. It reads all of the key's bits.
+pub fn Sketch.estimate(self, key: [u8]) -> Spread {
+  claim (result is :saturated) == reading.all_are_set(@layout, @bits, @layout.portion_of(key))
+  claim if result is :about(estimate) { estimate.partners >= 1 }
+
+  Reading.of(@layout, @bits, @layout.portion_of(key)).spread(reading.usual_evidence)
 }
 
 // Adds all the pairs that `other` has seen.

@@ -44,3 +44,41 @@ test "a sketch with another layout is refused, and changes nothing" {
   expect sketch.merge(other) fails DifferentLayouts {}
   expect sketch == Sketch.new(tiny)
 }
+
+test "a key is saturated exactly when all its bits are set" (pairs: List<Pair>, key: u8) {
+  var sketch = sketch_of(pairs)
+  portion = tiny.portion_of([key])
+  var positions = List<Int>()
+  for tier in 0..3 {
+    for index in 0..4 {
+      positions.push(tiny.position(portion, layout.Slot { tier, index }))
+    }
+  }
+
+  for partner in 0..500 {
+    expect (sketch.estimate([key]) is :saturated) == positions.all(at => sketch.has_bit(at))
+    sketch.add([key], "{partner}")
+  }
+
+  expect sketch.estimate([key]) is :saturated
+}
+
+test "every key is indistinguishable in an empty sketch, and saturated in a full one" {
+  var sketch = Sketch.new(tiny)
+  expect sketch.estimate("song") is :indistinguishable
+  for n in 0..5000 { sketch.add("{n}", "ann") }
+  expect sketch.fill() == 1.0
+  expect sketch.estimate("song") is :saturated
+}
+
+test "many listeners differ from many plays by one" {
+  var sketch = Sketch.new(Layout { array_bits: 1 << 28 })
+  for _ in 0..100_000 { sketch.add("lullaby", "ann") }
+  expect sketch.estimate("lullaby") is :about(Estimate { partners: 1, .. })
+
+  for n in 0..100_000 { sketch.add("hit", "listener {n}") }
+  expect sketch.estimate("hit") is :about(hit) and 88_000 < hit.partners < 112_000
+
+  // The hit's bits are noise to other keys, and now one set bit could be chance.
+  expect sketch.estimate("lullaby") is :indistinguishable
+}
