@@ -14,7 +14,7 @@ pub type TierBits = Int where 2 <= it <= 1 << 20
 pub data Layout {
   array_bits: BitCount,
 
-  // The standard error of a large estimate is about 0.65 / sqrt(tier_bits) of it.
+  // With little noise, the standard error of a large estimate is 0.65 / sqrt(tier_bits) of it.
   tier_bits: TierBits = 256,
 
   // Each further tier doubles the number of partners at which a key saturates.

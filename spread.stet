@@ -1,4 +1,5 @@
-// Estimates how many distinct partners each of millions of keys has, in one shared array of bits.
+// Estimates how many distinct partners each of millions of keys has, in one shared array of bits,
+// and keeps a shortlist of the keys that have the most.
 
 pub module
 
@@ -7,6 +8,8 @@ import ./bit_array { BitArray }
 import ./layout
 import ./reading
 import ./reading { Reading }
+import ./shortlist
+import ./shortlist { Shortlist }
 
 pub type BitCount = bit_array.BitCount
 pub type TierBits = layout.TierBits
@@ -14,8 +17,9 @@ pub type TierCount = layout.TierCount
 pub type Layout = layout.Layout
 pub type Spread = reading.Spread
 pub type Estimate = reading.Estimate
+pub type Entry = shortlist.Entry
 
-pub type Sketch { pub readonly layout: Layout, bits: BitArray }
+pub type Sketch { pub readonly layout: Layout, bits: BitArray, shortlist: Shortlist }
   claim @bits.size == @layout.array_bits
 
 // Two sketches can only be merged if their layouts are equal, seed and all.
@@ -27,18 +31,19 @@ DifferentLayouts is Shown {
   }
 }
 
-pub fn Sketch.new(layout: Layout) -> Sketch {
-  claim result.layout == layout
+// A shortlist size of 0 turns the shortlist off.
+pub fn Sketch.new(layout: Layout, shortlist_size: Size = 100) -> Sketch {
+  claim result.layout == layout and result.shortlist_size() == shortlist_size
   claim every at in 0..layout.array_bits { not result.has_bit(at) }
 
-  Sketch { layout, bits: BitArray.new(layout.array_bits) }
+  Sketch { layout, bits: BitArray.new(layout.array_bits), shortlist: Shortlist.new(shortlist_size) }
 }
 
 // Records that a key was seen with a partner.
 pub fn Sketch.add(edit self, key: [u8], partner: [u8]) {
   spec target = (old @layout).position_of(key, partner)
 
-  claim @layout == old @layout
+  claim @layout == old @layout and @shortlist_size() == (old self).shortlist_size()
   claim every at in 0..@layout.array_bits {
     @has_bit(at) == (at == target or (old self).has_bit(at))
   }
@@ -47,7 +52,7 @@ pub fn Sketch.add(edit self, key: [u8], partner: [u8]) {
 
   portion = @layout.portion_of(key)
   slot = @layout.slot_of(portion, partner)
-  _ = @bits.set(@layout.position(portion, slot))
+  if @bits.set(@layout.position(portion, slot)) { @shortlist.admit(@layout, @bits, key) }
 }
 
 // Estimates how many distinct partners a key has. It reads all of the key's bits.
@@ -58,11 +63,28 @@ pub fn Sketch.estimate(self, key: [u8]) -> Spread {
   Reading.of(@layout, @bits, @layout.portion_of(key)).spread(reading.usual_evidence)
 }
 
+// Returns the keys with the most partners, broadest first, each with a fresh estimate. Saturated
+// keys lead. A key that noise could have put here is left out, so the list may be short or empty.
+pub fn Sketch.broadest(self) -> List<Entry> {
+  claim result.size <= @shortlist_size()
+  claim every entry in result { entry.spread is not :indistinguishable }
+  claim every later in 0..result.size {
+    every earlier in 0..later {
+      result[earlier].key != result[later].key
+        and shortlist.breadth(result[earlier].spread) >= shortlist.breadth(result[later].spread)
+    }
+  }
+
+  @shortlist.broadest(@layout, @bits)
+}
+
+pub fn Sketch.shortlist_size(self) -> Size { @shortlist.capacity }
+
 // Adds all the pairs that `other` has seen.
 pub fn Sketch.merge(edit self, other: Sketch) fails DifferentLayouts {
   claim fails == (old @layout != other.layout)
   claim if fails { identical(self, old self) }
-  claim @layout == old @layout
+  claim @layout == old @layout and @shortlist_size() == (old self).shortlist_size()
   claim if succeeds {
     every at in 0..@layout.array_bits {
       @has_bit(at) == ((old self).has_bit(at) or other.has_bit(at))

@@ -1,0 +1,74 @@
+// Keeps the keys that may be among the broadest, since the bits don't remember them.
+//
+// It stores no estimates, as they would go stale when other keys add noise. It lets up to twice as
+// many candidates gather as it will report, and then estimates them all and drops the narrower
+// half. That costs two estimates for each key that gets in, and nothing for one that's in already.
+import ./bit_array { BitArray }
+import ./layout { Layout }
+import ./reading
+import ./reading { Reading, Spread }
+
+pub data Entry { key: List<u8>, spread: Spread }
+
+internal type Shortlist { pub readonly capacity: Size, candidates: Set<List<u8>> }
+  claim @candidates.size <= 2 * @capacity
+
+internal fn Shortlist.new(capacity: Size) -> Shortlist { Shortlist { capacity, candidates: Set() } }
+
+// Makes a key a candidate.
+internal fn Shortlist.admit(edit self, layout: Layout, bits: BitArray, key: [u8]) {
+  require bits.size == layout.array_bits
+
+  claim @capacity == old @capacity
+
+  if @capacity == 0 or @candidates.has(key) { return }
+  if @candidates.size == 2 * @capacity { @prune(layout, bits) }
+  @candidates.add(key)
+}
+
+// Keeps the broader half. A key that doesn't stand out from the noise yet may still be kept.
+fn Shortlist.prune(edit self, layout: Layout, bits: BitArray) {
+  require bits.size == layout.array_bits
+
+  claim @capacity == old @capacity and @candidates.size <= @capacity
+
+  var kept = ranked(@candidates, layout, bits, 0.0)
+  kept.truncate(@capacity)
+  @candidates.clear()
+  for entry in kept { @candidates.add(entry.key) }
+}
+
+internal fn Shortlist.broadest(self, layout: Layout, bits: BitArray) -> List<Entry> {
+  require bits.size == layout.array_bits
+
+  var entries = ranked(@candidates, layout, bits, evidence_to_be_listed(bits))
+  entries.retain(entry => entry.spread is not :indistinguishable)
+  entries.truncate(@capacity)
+  entries
+}
+
+// The luckiest of millions of narrow keys is well over three standard deviations above the noise,
+// and it's just the key that a shortlist would pick. Noise gives a key evidence of e with a chance
+// of under exp(-e), and there are about as many keys as set bits at most. So with this much, it
+// seldom gets any of them listed.
+fn evidence_to_be_listed(bits: BitArray) -> F64 {
+  max(reading.usual_evidence, F64(bits.ones).log1p())
+}
+
+// Estimates each key, and puts the broadest first. Ties go by the keys' bytes.
+fn ranked(keys: Set<List<u8>>, layout: Layout, bits: BitArray, min_evidence: F64) -> List<Entry> {
+  require bits.size == layout.array_bits
+
+  var entries = keys.map(key => {
+    Entry { key, spread: Reading.of(layout, bits, layout.portion_of(key)).spread(min_evidence) }
+  })
+
+  entries.sort_by(entry => (-breadth(entry.spread), entry.key[..]))
+  entries
+}
+
+internal table breadth(spread: Spread) -> Int {
+  :saturated         => Int.max_value()
+  :about(estimate)   => estimate.partners
+  :indistinguishable => 0
+}

@@ -1,0 +1,69 @@
+// Compares estimates with the true counts. The hashes are fixed, so each run gives the same
+// numbers.
+import spread { Layout, Sketch }
+import ./streams { add_noise, add_partners }
+
+const layout = Layout { array_bits: 1 << 19 }
+
+fn without_shortlist(chosen: Layout) -> Sketch { Sketch.new(chosen, shortlist_size: 0) }
+
+test "estimates are centered on the truth, and their standard error is honest" {
+  (fill, partners, max_mean_error) = each(
+    (0.05, 100, 10.0),
+    (0.2, 300, 25.0),
+    (0.2, 3000, 160.0),
+    (0.5, 1000, 80.0),
+    (0.8, 3000, 350.0),
+  )
+
+  keys = 100
+  var sketch = without_shortlist(layout)
+  for key in 0..keys { add_partners(edit sketch, "song {key}", partners) }
+  add_noise(edit sketch, fill)
+
+  // Each miss is measured in standard errors, so they should have a mean of 0 and a variance of 1.
+  var sum = 0.0, squares = 0.0, errors = 0.0
+  for key in 0..keys {
+    :about(estimate) = sketch.estimate("song {key}") else panic("song {key} has no estimate")
+    errors += estimate.standard_error
+    miss = F64(estimate.partners - partners) / estimate.standard_error
+    sum += miss
+    squares += miss * miss
+  }
+
+  expect errors / F64(keys) < max_mean_error
+  expect (sum / F64(keys)).abs() < 0.3
+  expect 0.6 < squares / F64(keys) < 1.4
+}
+
+test "keys that were never added are seldom mistaken for real ones" {
+  var sketch = without_shortlist(Layout { array_bits: 1 << 17, tier_bits: 64, tiers: 6 })
+  add_noise(edit sketch, each(0.001, 0.2, 0.8))
+
+  // One in 700 would be 14.
+  var mistaken = 0
+  for key in 0..10_000 {
+    mistaken += Int(sketch.estimate("absent {key}") is not :indistinguishable)
+  }
+
+  expect mistaken <= 25
+}
+
+test "a narrow key fades into growing noise, and a broad one doesn't" {
+  var sketch = without_shortlist(layout)
+  add_partners(edit sketch, "narrow", 20)
+  add_partners(edit sketch, "broad", 5000)
+  expect sketch.estimate("narrow") is :about(narrow) and 15 <= narrow.partners <= 25
+
+  add_noise(edit sketch, 0.5)
+  expect sketch.estimate("narrow") is :indistinguishable
+  expect sketch.estimate("broad") is :about(broad) and 4000 < broad.partners < 6000
+}
+
+test "a key that outgrows its tiers is saturated, and more tiers count it" {
+  var few = without_shortlist(Layout { ..layout, tiers: 3 }), many = without_shortlist(layout)
+  add_partners(edit few, "hit", 50_000)
+  add_partners(edit many, "hit", 50_000)
+  expect few.estimate("hit") is :saturated
+  expect many.estimate("hit") is :about(hit) and 44_000 < hit.partners < 56_000
+}

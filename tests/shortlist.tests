@@ -1,0 +1,77 @@
+import random
+import spread { Layout, Sketch }
+import ./streams { add_noise, add_partners }
+
+const layout = Layout { array_bits: 1 << 19, tier_bits: 64, tiers: 10 }
+
+fn names(sketch: Sketch) -> List<Text> { sketch.broadest().map(entry => entry.key.utf8_lossy()) }
+
+test "the broadest keys come first, and plays by one listener don't count" {
+  var sketch = Sketch.new(layout, shortlist_size: 3)
+  expect sketch.broadest().is_empty()
+
+  for (key, partners) in [("c", 100), ("a", 3000), ("d", 20), ("b", 500)] {
+    add_partners(edit sketch, key, partners)
+  }
+
+  for _ in 0..10_000 { sketch.add("lullaby", "ann") }
+  expect names(sketch) == ["a", "b", "c"]
+}
+
+test "saturated keys lead, in the order of their bytes" {
+  var sketch = Sketch.new(Layout { ..layout, tiers: 2 })
+  for (key, partners) in [("a", 100), ("z", 5000), ("y", 5000)] {
+    add_partners(edit sketch, key, partners)
+  }
+
+  expect names(sketch) == ["y", "z", "a"]
+  expect sketch.broadest()[1].spread is :saturated
+}
+
+test "a size of 0 turns the shortlist off" {
+  var sketch = Sketch.new(layout, shortlist_size: 0)
+  add_partners(edit sketch, "hit", 1000)
+  expect sketch.broadest().is_empty()
+  expect sketch.estimate("hit") is :about(_)
+}
+
+test "noise alone lists nothing, and doesn't push out a key that has gone quiet" {
+  var sketch = Sketch.new(Layout { ..layout, array_bits: 1 << 16 }, shortlist_size: 5)
+  add_partners(edit sketch, "early", 300)
+  add_noise(edit sketch, 0.3)
+  expect names(sketch) == ["early"]
+}
+
+type Order = broadest_first | broadest_last | shuffled
+
+test "the broadest keys are found in any order of arrival" {
+  // Five keys stand well clear of 300 others.
+  var pairs = List<(Int, Int)>()
+  for key in 0..305 {
+    partners = if key < 5 { 2000 } else { 4000 / key }
+    for partner in 0..partners { pairs.push((key, partner)) }
+  }
+
+  var rng = random.new(1)
+  match each(Order.all) {
+    :broadest_first => {}
+    :broadest_last => pairs.reverse()
+    :shuffled => rng.shuffle(edit pairs)
+  }
+
+  var sketch = Sketch.new(layout, shortlist_size: 5)
+  for (key, partner) in pairs { sketch.add("{key}", "{partner}") }
+  expect names(sketch).sorted() == ["0", "1", "2", "3", "4"]
+}
+
+type Key = u8 where it < 12
+type Capacity = Int where 0 <= it <= 4
+
+test "each entry has its key's present estimate" (bursts: List<(Key, u8)>, size: Capacity) {
+  var sketch = Sketch.new(Layout { array_bits: 2000, tier_bits: 8, tiers: 4 }, size)
+  for (key, partners) in bursts { add_partners(edit sketch, "{key}", partners) }
+
+  entries = sketch.broadest()
+  expect entries.size <= size
+  for entry in entries { expect entry.spread == sketch.estimate(entry.key) }
+}

@@ -1,0 +1,15 @@
+// Streams whose true counts are known.
+import spread { Sketch }
+
+pub fn add_partners(edit sketch: Sketch, key: Str, count: Int) {
+  for partner in 0..count { sketch.add(key, u64(partner).le_bytes()) }
+}
+
+// Adds keys with one partner each, until that share of the array is set.
+pub fn add_noise(edit sketch: Sketch, fill: F64) {
+  var key: u64 = 0
+  while sketch.fill() < fill {
+    sketch.add(key.le_bytes(), "ann")
+    key += 1
+  }
+}
