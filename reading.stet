@@ -59,7 +59,7 @@ internal fn Reading.of(layout: Layout, bits: BitArray, portion: Portion) -> Read
   Reading { tiers, fill: bits.fill() }
 }
 
-fn count_zeros(layout: Layout, bits: BitArray, portion: Portion, tier: Size) -> Size {
+internal fn count_zeros(layout: Layout, bits: BitArray, portion: Portion, tier: Size) -> Size {
   require bits.size == layout.array_bits, tier < layout.tiers
 
   claim result <= layout.tier_bits
@@ -74,7 +74,7 @@ fn count_zeros(layout: Layout, bits: BitArray, portion: Portion, tier: Size) -> 
 }
 
 // One partner misses a given bit of this tier with a chance of exp(-rate).
-fn rate_of(layout: Layout, tier: Size) -> F64 {
+internal fn rate_of(layout: Layout, tier: Size) -> F64 {
   require tier < layout.tiers
 
   chance = layout.share_of(tier) / F64(layout.tier_bits)
@@ -119,7 +119,7 @@ fn Reading.is_likelier_above(self, partners: Size) -> Bool {
   var slope = 0.0
   for tier in @tiers {
     set = chance_set(@fill, tier.rate, F64(partners) + 0.5)
-    slope += tier.rate * (F64(tier.ones) * (1.0 - set) / set - F64(tier.zeros))
+    slope += slope_of(tier.rate, set, tier.ones, tier.zeros)
   }
 
   slope > 0.0
@@ -142,15 +142,24 @@ fn Reading.standard_error_at(self, partners: Size) -> F64 {
   var information = 0.0
   for tier in @tiers {
     set = chance_set(@fill, tier.rate, F64(partners))
-    information += F64(tier.ones + tier.zeros) * tier.rate * tier.rate * (1.0 - set) / set
+    information += F64(tier.ones + tier.zeros) * information_per_bit(tier.rate, set)
   }
 
   // With next to no noise, the difference can come out just below 0.
   max(1.0 / information - F64(partners), 0.0).sqrt()
 }
 
+// Returns how fast one tier's log-likelihood rises with the number of partners, at the number where
+// its bits are set with this chance.
+internal fn slope_of(rate: F64, set: F64, ones: Size, zeros: Size) -> F64 {
+  rate * (F64(ones) * (1.0 - set) / set - F64(zeros))
+}
+
+// Returns how much a bit that is set with this chance says about the number of partners.
+internal fn information_per_bit(rate: F64, set: F64) -> F64 { rate * rate * (1.0 - set) / set }
+
 // Returns the chance that a bit is set, by noise or by one of the key's partners.
-fn chance_set(fill: F64, rate: F64, partners: F64) -> F64 {
+internal fn chance_set(fill: F64, rate: F64, partners: F64) -> F64 {
   fill - (1.0 - fill) * (-partners * rate).expm1()
 }
 

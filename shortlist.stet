@@ -4,16 +4,37 @@
 // many candidates gather as it will report, and then estimates them all and drops the narrower
 // half. That costs two estimates for each key that gets in, and nothing for one that's in already.
 import ./bit_array { BitArray }
-import ./layout { Layout }
+import ./gate { Gate }
+import ./layout { Layout, Portion, Slot }
 import ./reading
 import ./reading { Reading, Spread }
 
 pub data Entry { key: List<u8>, spread: Spread }
 
-internal type Shortlist { pub readonly capacity: Size, candidates: Set<List<u8>> }
+internal type Shortlist { pub readonly capacity: Size, candidates: Set<List<u8>>, gate: Gate }
   claim @candidates.size <= 2 * @capacity
 
-internal fn Shortlist.new(capacity: Size) -> Shortlist { Shortlist { capacity, candidates: Set() } }
+internal fn Shortlist.new(capacity: Size) -> Shortlist {
+  Shortlist { capacity, candidates: Set(), gate: if capacity == 0 { :closed } else { :open } }
+}
+
+// Takes note of a key that has just set a slot, and admits it if it may be broad enough.
+internal fn Shortlist.offer(
+  edit self,
+  layout: Layout,
+  bits: BitArray,
+  key: [u8],
+  portion: Portion,
+  slot: Slot,
+) {
+  require bits.size == layout.array_bits
+
+  claim @capacity == old @capacity
+
+  if @gate.watches(slot) and not @candidates.has(key) and @gate.passes(layout, bits, portion) {
+    @admit(layout, bits, key)
+  }
+}
 
 // Makes a key a candidate.
 internal fn Shortlist.admit(edit self, layout: Layout, bits: BitArray, key: [u8]) {
@@ -36,6 +57,7 @@ fn Shortlist.prune(edit self, layout: Layout, bits: BitArray) {
   kept.truncate(@capacity)
   @candidates.clear()
   for entry in kept { @candidates.add(entry.key) }
+  if kept.get(@capacity - 1) is some(bar) { @gate = Gate.at(bar.spread, layout, bits.fill()) }
 }
 
 internal fn Shortlist.broadest(self, layout: Layout, bits: BitArray) -> List<Entry> {

@@ -52,7 +52,9 @@ pub fn Sketch.add(edit self, key: [u8], partner: [u8]) {
 
   portion = @layout.portion_of(key)
   slot = @layout.slot_of(portion, partner)
-  if @bits.set(@layout.position(portion, slot)) { @shortlist.admit(@layout, @bits, key) }
+  if @bits.set(@layout.position(portion, slot)) {
+    @shortlist.offer(@layout, @bits, key, portion, slot)
+  }
 }
 
 // Estimates how many distinct partners a key has. It reads all of the key's bits.

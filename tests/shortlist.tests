@@ -75,3 +75,34 @@ test "each entry has its key's present estimate" (bursts: List<(Key, u8)>, size:
   expect entries.size <= size
   for entry in entries { expect entry.spread == sketch.estimate(entry.key) }
 }
+
+// The plain version of a shortlist remembers every key, and estimates them all at the end.
+test "no key that's left out is clearly broader than one that's listed" {
+  var rng = random.new(each(1, 2, 3))
+  var sketch = Sketch.new(Layout { ..layout, tiers: each(5, 10) }, shortlist_size: each(1, 10))
+
+  // The keys crowd together at the top, so that many of them are near the bar.
+  var pairs = List<(Int, Int)>()
+  for key in 0..200 {
+    for partner in 0..20 + rng.below(600) { pairs.push((key, partner)) }
+  }
+
+  rng.shuffle(edit pairs)
+  for (key, partner) in pairs { sketch.add("{key}", "{partner}") }
+
+  listed = names(sketch)
+  expect listed.size == sketch.shortlist_size()
+  :about(bar) = sketch.broadest()[listed.size - 1].spread else panic("the last has no estimate")
+  for key in 0..200 {
+    if not listed.has("{key}") and sketch.estimate("{key}") is :about(estimate) {
+      expect F64(estimate.partners - bar.partners) < bar.standard_error
+    }
+  }
+}
+
+test "a latecomer gets onto a list that has long been full" {
+  var sketch = Sketch.new(layout, shortlist_size: 3)
+  for key in 0..50 { add_partners(edit sketch, "{key}", 1000) }
+  add_partners(edit sketch, "late", 2000)
+  expect names(sketch)[0] == "late"
+}

@@ -1,0 +1,94 @@
+// Turns away, cheaply, the keys that have no chance of making the shortlist.
+//
+// Most new pairs belong to such keys, and estimating one takes thousands of scattered reads. The
+// gate is set by the bar, which is the estimate of the narrowest key that the shortlist last kept.
+// It ignores most pairs. For the rest it reads the key's tiers, the most telling first, and usually
+// knows after one or two that the key is below the bar.
+import ./bit_array { BitArray }
+import ./layout { Layout, Portion, Slot }
+import ./reading {
+  Estimate, Spread, chance_set, count_zeros, information_per_bit, rate_of, slope_of,
+}
+
+// A key near the bar is looked at this often while it grows by one standard error. So the chance
+// that it passes the bar by three of those unseen is about exp(-9).
+const looks_per_standard_error = 3.0
+
+// A key is turned away early once it's this many standard deviations behind one that's at the bar.
+const slack = 3.5
+
+internal type Gate = open | closed | screening(Screen)
+
+// Only pairs in the first watched tier or above lead to a look.
+data Screen { first_watched_tier: Size, checks: List<Check> }
+
+// A key's score is the slope of its likelihood at the bar, over the tiers read so far. With all of
+// them read, it's positive if the key's estimate is above the bar.
+data Check { tier: Size, rate: F64, chance_set: F64, min_score: F64 = 0.0 }
+
+// More noise sets more bits, so a gate that has grown old only lets more keys in, and they cause
+// the pruning that renews it.
+internal fn Gate.at(bar: Spread, layout: Layout, fill: F64) -> Gate {
+  match bar {
+    :indistinguishable => :open
+    :about(estimate) => :screening(Screen.at(estimate, layout, fill))
+
+    // A saturated key stays so, and no key can be shown to be broader.
+    :saturated => :closed
+  }
+}
+
+fn Screen.at(bar: Estimate, layout: Layout, fill: F64) -> Screen {
+  var checks = List.filled_by(layout.tiers, tier => {
+    rate = rate_of(layout, tier)
+    Check { tier, rate, chance_set: chance_set(fill, rate, F64(bar.partners)) }
+  })
+
+  // A partner leads to a look if it falls in a watched tier, on a bit that was clear.
+  var first_watched_tier = 0, looks = 0.0
+  for check in reverse checks {
+    first_watched_tier = check.tier
+    looks += bar.standard_error * layout.share_of(check.tier) * (1.0 - check.chance_set)
+    if looks >= looks_per_standard_error { break }
+  }
+
+  checks.sort_by(check => -check.variance(layout))
+  var total = 0.0, done = 0.0
+  for check in checks { total += check.variance(layout) }
+  for edit check in checks {
+    // A key that's at the bar has a score that starts and ends at 0, and strays most in between.
+    done += check.variance(layout)
+    check.min_score = -slack * (done * (total - done) / total).sqrt()
+  }
+
+  Screen { first_watched_tier, checks }
+}
+
+// Returns the variance that this tier adds to the score of a key that's at the bar.
+fn Check.variance(self, layout: Layout) -> F64 {
+  F64(layout.tier_bits) * information_per_bit(@rate, @chance_set)
+}
+
+// Whether to look at a key that has just set this slot.
+internal fn Gate.watches(self, slot: Slot) -> Bool {
+  match self {
+    :open => true
+    :closed => false
+    :screening(screen) => slot.tier >= screen.first_watched_tier
+  }
+}
+
+// Whether a key has reached the bar.
+internal fn Gate.passes(self, layout: Layout, bits: BitArray, portion: Portion) -> Bool {
+  require bits.size == layout.array_bits
+
+  :screening(screen) = self else return self is :open
+  var score = 0.0
+  for check in screen.checks {
+    zeros = count_zeros(layout, bits, portion, check.tier)
+    score += slope_of(check.rate, check.chance_set, layout.tier_bits - zeros, zeros)
+    if score < check.min_score { return false }
+  }
+
+  true
+}
