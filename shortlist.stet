@@ -47,6 +47,16 @@ internal fn Shortlist.admit(edit self, layout: Layout, bits: BitArray, key: [u8]
   @candidates.add(key)
 }
 
+// Takes in the candidates of another shortlist. The bits have to be merged first, so that keys are
+// compared by their partners in both streams.
+internal fn Shortlist.merge(edit self, layout: Layout, bits: BitArray, other: Shortlist) {
+  require bits.size == layout.array_bits
+
+  claim @capacity == old @capacity
+
+  for key in other.candidates { @admit(layout, bits, key) }
+}
+
 // Keeps the broader half. A key that doesn't stand out from the noise yet may still be kept.
 fn Shortlist.prune(edit self, layout: Layout, bits: BitArray) {
   require bits.size == layout.array_bits

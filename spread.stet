@@ -82,7 +82,9 @@ pub fn Sketch.broadest(self) -> List<Entry> {
 
 pub fn Sketch.shortlist_size(self) -> Size { @shortlist.capacity }
 
-// Adds all the pairs that `other` has seen.
+// Adds all the pairs that `other` has seen. The shortlist keeps its size, and chooses among the
+// keys that either sketch was keeping. A key that is broad only in the two together may need
+// `consider`.
 pub fn Sketch.merge(edit self, other: Sketch) fails DifferentLayouts {
   claim fails == (old @layout != other.layout)
   claim if fails { identical(self, old self) }
@@ -95,6 +97,15 @@ pub fn Sketch.merge(edit self, other: Sketch) fails DifferentLayouts {
 
   if @layout != other.layout { fail DifferentLayouts {} }
   @bits.merge(other.bits)
+  @shortlist.merge(@layout, @bits, other.shortlist)
+}
+
+// Lets a key compete for the shortlist on the partners that it already has.
+pub fn Sketch.consider(edit self, key: [u8]) {
+  claim @layout == old @layout and @shortlist_size() == (old self).shortlist_size()
+  claim identical(@bits, old @bits)
+
+  @shortlist.admit(@layout, @bits, key)
 }
 
 // Returns one bit of the shared array.

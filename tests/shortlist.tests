@@ -106,3 +106,32 @@ test "a latecomer gets onto a list that has long been full" {
   add_partners(edit sketch, "late", 2000)
   expect names(sketch)[0] == "late"
 }
+
+test "a merge ranks both sketches' keys by their partners in both streams" {
+  var east = Sketch.new(layout, shortlist_size: 2), west = Sketch.new(layout, shortlist_size: 5)
+  add_partners(edit east, "eastern", 900)
+  add_partners(edit west, "western", 1400)
+  for key in 0..8 { add_partners(edit west, "minor {key}", 200) }
+  for n in 0..1000 {
+    east.add("both", "east {n}")
+    west.add("both", "west {n}")
+  }
+
+  east.merge(west)
+  expect names(east) == ["both", "western"]
+}
+
+test "a key that is broad only after a merge is listed once it's considered" {
+  var total = Sketch.new(layout, shortlist_size: 1)
+  for site in 0..10 {
+    var part = Sketch.new(layout, shortlist_size: 1)
+    for key in 0..3 { add_partners(edit part, "local {site} {key}", 500) }
+    for n in 0..150 { part.add("everywhere", "{site} {n}") }
+    total.merge(part)
+  }
+
+  expect names(total) != ["everywhere"]
+  total.consider("everywhere")
+  total.consider("never added")
+  expect names(total) == ["everywhere"]
+}
