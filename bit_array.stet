@@ -19,6 +19,16 @@ pub fn BitArray.new(size: BitCount) -> BitArray {
   BitArray { size, words: List.filled(size.ceil_div(64), u64(0)), ones: 0 }
 }
 
+// Returns none unless there are just enough words, with no bit set beyond the size.
+pub fn BitArray.from_words(size: BitCount, take words: List<u64>) -> BitArray? {
+  claim if result is some(bits) { bits.size == size and bits.words == old words }
+
+  if words.size != size.ceil_div(64) { return none }
+  if size % 64 != 0 and words[size / 64] >= mask_of(size) { return none }
+  ones = words.sum(word => word.count_ones())
+  BitArray { size, words, ones }
+}
+
 pub fn BitArray.has(self, at: Size) -> Bool {
   require at < @size
 

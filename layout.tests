@@ -45,3 +45,12 @@ test "another key or another seed gets another portion" {
   expect not positions.has_any(positions_of(small, "sonh"))
   expect not positions.has_any(positions_of(Layout { ..small, seed: [1; 16] }, "song"))
 }
+
+// Saved sketches depend on these positions, which were worked out by a separate program.
+test "a pair's bit never moves" {
+  layout = Layout { array_bits: 1_000_000_000, seed: [7; 16] }
+  (key, partner, expected) =
+    each(("song", "ann", 983_292_393), ("song", "bob", 595_280_153), ("", "", 824_214_887))
+  portion = layout.portion_of(key)
+  expect layout.position(portion, layout.slot_of(portion, partner)) == expected
+}

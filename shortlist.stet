@@ -11,11 +11,24 @@ import ./reading { Reading, Spread }
 
 pub data Entry { key: List<u8>, spread: Spread }
 
-internal type Shortlist { pub readonly capacity: Size, candidates: Set<List<u8>>, gate: Gate }
+internal type Shortlist {
+  pub readonly capacity: Size,
+  pub readonly candidates: Set<List<u8>>,
+  gate: Gate,
+}
   claim @candidates.size <= 2 * @capacity
 
 internal fn Shortlist.new(capacity: Size) -> Shortlist {
   Shortlist { capacity, candidates: Set(), gate: if capacity == 0 { :closed } else { :open } }
+}
+
+// Returns none if there are too many candidates. The gate starts open, until the next pruning.
+internal fn Shortlist.from_candidates(
+  capacity: Size,
+  take candidates: Set<List<u8>>,
+) -> Shortlist? {
+  if candidates.size > 2 * capacity { return none }
+  Shortlist { ..Shortlist.new(capacity), candidates }
 }
 
 // Takes note of a key that has just set a slot, and admits it if it may be broad enough.

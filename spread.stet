@@ -3,6 +3,7 @@
 
 pub module
 
+import bytes { Bytes }
 import ./bit_array
 import ./bit_array { BitArray }
 import ./layout
@@ -118,3 +119,34 @@ pub fn Sketch.has_bit(self, at: Size) -> Bool {
 // Returns the share of the array's bits that are set, from 0 to 1. The fuller it is, the more
 // partners a key needs to stand out.
 pub fn Sketch.fill(self) -> F64 { @bits.fill() }
+
+// What `bytes.encode` writes for a sketch, so that it can be kept, or merged on another machine.
+data SavedSketch {
+  layout: Layout,
+  words: List<u64>,
+  shortlist_size: Size,
+  candidates: Set<List<u8>>,
+}
+
+pub Sketch is Bytes
+
+pub Sketch is StandIn {
+  fn stand_in(self) -> SavedSketch {
+    SavedSketch {
+      layout: @layout,
+      words: @bits.words,
+      shortlist_size: @shortlist.capacity,
+      candidates: @shortlist.candidates,
+    }
+  }
+
+  rejection = "must have bits that fit its layout, and candidates that fit its shortlist"
+
+  fn from_stand_in(take saved: SavedSketch) -> Sketch? {
+    Sketch {
+      layout: saved.layout,
+      bits: try BitArray.from_words(saved.layout.array_bits, take saved.words),
+      shortlist: try Shortlist.from_candidates(saved.shortlist_size, take saved.candidates),
+    }
+  }
+}

@@ -82,3 +82,35 @@ test "many listeners differ from many plays by one" {
   // The hit's bits are noise to other keys, and now one set bit could be chance.
   expect sketch.estimate("lullaby") is :indistinguishable
 }
+
+test "a sketch reads back with the same bits and shortlist" (pairs: List<Pair>) {
+  sketch = sketch_of(pairs)
+  expect bytes.try_decode<Sketch>(bytes.encode(sketch)) is some(restored)
+    and restored.layout == sketch.layout
+    and restored.bits == sketch.bits
+    and restored.broadest() == sketch.broadest()
+}
+
+test "a saved sketch whose parts don't fit together is refused" {
+  saved = Sketch.new(tiny, shortlist_size: 1).stand_in()
+  expect Sketch.from_stand_in(SavedSketch { ..saved, words: [0, 1 << 35] }) is not none
+  expect Sketch.from_stand_in(SavedSketch { ..saved, words: [0, 1 << 36] }) is none
+  expect Sketch.from_stand_in(SavedSketch { ..saved, words: [0] }) is none
+  expect Sketch.from_stand_in(SavedSketch { ..saved, words: [0, 0, 0] }) is none
+  expect Sketch.from_stand_in(SavedSketch { ..saved, candidates: Set.of([[1], [2], [3]]) }) is none
+}
+
+test "damaged bytes are refused, or give a sketch that works" (
+  pairs: List<Pair>,
+  at: u8,
+  byte: u8,
+) {
+  var encoded = bytes.encode(sketch_of(pairs))
+  expect bytes.try_decode<Sketch>(encoded[..Int(at) % encoded.size]) is none
+
+  encoded[Int(at) % encoded.size] = byte
+  var sketch = bytes.try_decode<Sketch>(encoded) else return
+  sketch.add("song", "ann")
+  expect 0.0 < sketch.fill() <= 1.0
+  expect sketch.broadest().size <= sketch.shortlist_size()
+}
