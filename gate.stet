@@ -29,6 +29,8 @@ data Check { tier: Size, rate: F64, chance_set: F64, min_score: F64 = 0.0 }
 // More noise sets more bits, so a gate that has grown old only lets more keys in, and they cause
 // the pruning that renews it.
 internal fn Gate.at(bar: Spread, layout: Layout, fill: F64) -> Gate {
+  claim result.fits(layout)
+
   match bar {
     :indistinguishable => :open
     :about(estimate) => :screening(Screen.at(estimate, layout, fill))
@@ -39,6 +41,8 @@ internal fn Gate.at(bar: Spread, layout: Layout, fill: F64) -> Gate {
 }
 
 fn Screen.at(bar: Estimate, layout: Layout, fill: F64) -> Screen {
+  claim every check in result.checks { check.tier < layout.tiers }
+
   var checks = List.filled_by(layout.tiers, tier => {
     rate = rate_of(layout, tier)
     Check { tier, rate, chance_set: chance_set(fill, rate, F64(bar.partners)) }
@@ -81,6 +85,7 @@ internal fn Gate.watches(self, slot: Slot) -> Bool {
 // Whether a key has reached the bar.
 internal fn Gate.passes(self, layout: Layout, bits: BitArray, portion: Portion) -> Bool {
   require bits.size == layout.array_bits
+  proved require @fits(layout)
 
   :screening(screen) = self else return self is :open
   var score = 0.0
@@ -91,4 +96,13 @@ internal fn Gate.passes(self, layout: Layout, bits: BitArray, portion: Portion) 
   }
 
   true
+}
+
+// The gate reads only tiers that this layout has.
+pub spec fn Gate.fits(self, layout: Layout) -> Bool {
+  if self is :screening(screen) {
+    every check in screen.checks { check.tier < layout.tiers }
+  } else {
+    true
+  }
 }

@@ -14,7 +14,7 @@ pub data Entry { key: List<u8>, spread: Spread }
 internal type Shortlist {
   pub readonly capacity: Size,
   pub readonly candidates: Set<List<u8>>,
-  gate: Gate,
+  pub readonly gate: Gate,
 }
   claim @candidates.size <= 2 * @capacity
 
@@ -41,8 +41,9 @@ internal fn Shortlist.offer(
   slot: Slot,
 ) {
   require bits.size == layout.array_bits
+  proved require @gate.fits(layout)
 
-  claim @capacity == old @capacity
+  claim @gate.fits(layout) and @capacity == old @capacity
 
   if @gate.watches(slot) and not @candidates.has(key) and @gate.passes(layout, bits, portion) {
     @admit(layout, bits, key)
@@ -52,8 +53,9 @@ internal fn Shortlist.offer(
 // Makes a key a candidate.
 internal fn Shortlist.admit(edit self, layout: Layout, bits: BitArray, key: [u8]) {
   require bits.size == layout.array_bits
+  proved require @gate.fits(layout)
 
-  claim @capacity == old @capacity
+  claim @gate.fits(layout) and @capacity == old @capacity
 
   if @capacity == 0 or @candidates.has(key) { return }
   if @candidates.size == 2 * @capacity { @prune(layout, bits) }
@@ -64,8 +66,9 @@ internal fn Shortlist.admit(edit self, layout: Layout, bits: BitArray, key: [u8]
 // compared by their partners in both streams.
 internal fn Shortlist.merge(edit self, layout: Layout, bits: BitArray, other: Shortlist) {
   require bits.size == layout.array_bits
+  proved require @gate.fits(layout)
 
-  claim @capacity == old @capacity
+  claim @gate.fits(layout) and @capacity == old @capacity
 
   for key in other.candidates { @admit(layout, bits, key) }
 }
@@ -73,8 +76,9 @@ internal fn Shortlist.merge(edit self, layout: Layout, bits: BitArray, other: Sh
 // Keeps the broader half. A key that doesn't stand out from the noise yet may still be kept.
 fn Shortlist.prune(edit self, layout: Layout, bits: BitArray) {
   require bits.size == layout.array_bits
+  proved require @gate.fits(layout)
 
-  claim @capacity == old @capacity and @candidates.size <= @capacity
+  claim @gate.fits(layout) and @capacity == old @capacity and @candidates.size <= @capacity
 
   var kept = ranked(@candidates, layout, bits, 0.0)
   kept.truncate(@capacity)

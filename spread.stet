@@ -3,6 +3,8 @@
 
 pub module
 
+must only panic explicitly
+
 import bytes { Bytes }
 import ./bit_array
 import ./bit_array { BitArray }
@@ -21,7 +23,7 @@ pub type Estimate = reading.Estimate
 pub type Entry = shortlist.Entry
 
 pub type Sketch { pub readonly layout: Layout, bits: BitArray, shortlist: Shortlist }
-  claim @bits.size == @layout.array_bits
+  claim @bits.size == @layout.array_bits and @shortlist.gate.fits(@layout)
 
 // Two sketches can only be merged if their layouts are equal, seed and all.
 pub data DifferentLayouts {}
