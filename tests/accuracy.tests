@@ -67,3 +67,19 @@ test "a key that outgrows its tiers is saturated, and more tiers count it" {
   expect few.estimate("hit") is :saturated
   expect many.estimate("hit") is :about(hit) and 44_000 < hit.partners < 56_000
 }
+
+test "the smallest and largest layouts work" {
+  (tier_bits, tiers) = each((2, 1), (2, 32), (1 << 20, 1), (1 << 20, 32))
+  var sketch = Sketch.new(Layout { array_bits: tier_bits * tiers, tier_bits, tiers }, 1)
+  for key in ["", "a", "b"] { add_partners(edit sketch, key, 1000) }
+
+  if tier_bits == 2 {
+    expect sketch.fill() > 0.0 and sketch.broadest().size <= 1
+  } else {
+    // The keys share one portion's worth of array, so the noise is up to sqrt(3000) partners.
+    expect sketch.broadest() is [entry]
+      and entry.spread is :about(estimate)
+      and estimate.standard_error < 60.0
+      and F64((estimate.partners - 1000).abs()) < 3.0 * estimate.standard_error
+  }
+}
