@@ -1,8 +1,8 @@
 # Notes
 
 ## Open questions about the spec
-- The spec doesn't say what a merge does to the shortlist. The bits don't remember their keys, so a merge can only choose among the keys that the two sketches were keeping. A key that is broad only in the combined streams is estimated properly, but may be missing from the shortlist.
-- The spec doesn't say where "lost in the background noise" begins. Here it's three standard deviations.
+- The spec doesn't say what a merge does to the shortlist. The bits don't remember their keys, so a merge can only choose among the keys that the two sketches were keeping. A key that is broad only in the combined streams is estimated properly, but may be missing from the shortlist until the caller passes it to `consider`.
+- The spec doesn't say where "lost in the background noise" begins. Here it's three standard deviations for `estimate`. The shortlist asks for more as more bits are set, and about six at 20 million.
 
 ## Rules that must always hold
 1. Playing the same song again counts for nothing: repeating a pair never changes the bit array.
@@ -10,3 +10,11 @@
 3. An estimate is never negative, and other keys' traffic doesn't inflate it.
 4. I'm never given a number that means nothing: a key whose bits are all set is saturated, and one that is lost in the noise is indistinguishable.
 5. The shortlist never outgrows the size that I chose, and a key that is clearly among the broadest is on it.
+
+## Other rules
+- Saturated keys lead the shortlist, and equal estimates go in the order of the keys' bytes.
+- Once the shortlist has filled with saturated keys, `add` brings no other key onto it.
+- Which keys are near the end of the shortlist can depend on the order of the pairs. The bits can't.
+- Sketches with different shortlist sizes can be merged, and the one that's added to keeps its size.
+- An empty key or partner is like any other.
+- A pair's bit depends only on the layout, on every machine and in every release, so that saved sketches can still be merged.
