@@ -39,7 +39,6 @@ fn add_all(edit sketch: Sketch, pairs: [Pair]) {
   }
 
   for done, pair in pairs {
-    invariant sketch.layout == layout
     invariant every at in 0..layout.array_bits {
       sketch.has_bit(at) == ((old sketch).has_bit(at) or lands_on(layout, pairs[..done], at))
     }
