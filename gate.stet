@@ -17,17 +17,18 @@ const looks_per_standard_error = 3.0
 // A key is turned away early once it's this many standard deviations behind one that's at the bar.
 const slack = 3.5
 
+// A gate expires once this share of the bits that were clear when it was made have been set.
+const lifetime = 0.25
+
 internal type Gate = open | closed | screening(Screen)
 
 // Only pairs in the first watched tier or above lead to a look.
-data Screen { first_watched_tier: Size, checks: List<Check> }
+data Screen { first_watched_tier: Size, checks: List<Check>, max_fill: F64 }
 
 // A key's score is the slope of its likelihood at the bar, over the tiers read so far. With all of
 // them read, it's positive if the key's estimate is above the bar.
 data Check { tier: Size, rate: F64, chance_set: F64, min_score: F64 = 0.0 }
 
-// More noise sets more bits, so a gate that has grown old only lets more keys in, and they cause
-// the pruning that renews it.
 internal fn Gate.at(bar: Spread, layout: Layout, fill: F64) -> Gate {
   claim result.fits(layout)
 
@@ -65,12 +66,18 @@ fn Screen.at(bar: Estimate, layout: Layout, fill: F64) -> Screen {
     check.min_score = -slack * (done * (total - done) / total).sqrt()
   }
 
-  Screen { first_watched_tier, checks }
+  Screen { first_watched_tier, checks, max_fill: fill + lifetime * (1.0 - fill) }
 }
 
 // Returns the variance that this tier adds to the score of a key that's at the bar.
 fn Check.variance(self, layout: Layout) -> F64 {
   F64(layout.tier_bits) * information_per_bit(@rate, @chance_set)
+}
+
+// More noise lets more of the keys that are looked at pass, which does no harm. But it also leaves
+// fewer clear bits in the watched tiers, until a broad key can go by without a look.
+internal fn Gate.has_expired(self, bits: BitArray) -> Bool {
+  self is :screening(screen) and bits.fill() > screen.max_fill
 }
 
 // Whether to look at a key that has just set this slot.

@@ -44,5 +44,17 @@ test "a bar that's known exactly has every pair watched" {
   expect gate.watches(Slot { tier: 0, index: 0 })
 }
 
+test "a gate expires when a quarter of the clear bits have been set" {
+  (ones, last_ones) = each((0, 256), (512, 640), (1008, 1012))
+  var bits = BitArray.new(1024)
+  for at in 0..ones { _ = bits.set(at) }
+  gate = Gate.at(:about(Estimate { partners: 1000, standard_error: 80.0 }), small, bits.fill())
+
+  for at in ones..1024 {
+    expect gate.has_expired(bits) == (bits.ones > last_ones)
+    _ = bits.set(at)
+  }
+}
+
 expect Gate.at(:indistinguishable, small, 0.5) is :open
 expect Gate.at(:saturated, small, 0.5) is :closed

@@ -45,6 +45,8 @@ internal fn Shortlist.offer(
 
   claim @gate.fits(layout) and @capacity == old @capacity
 
+  // An open gate soon leads to a pruning, which sets a new one.
+  if @gate.has_expired(bits) { @gate = :open }
   if @gate.watches(slot) and not @candidates.has(key) and @gate.passes(layout, bits, portion) {
     @admit(layout, bits, key)
   }

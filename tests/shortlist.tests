@@ -1,10 +1,8 @@
 import random
 import spread { Layout, Sketch }
-import ./streams { add_noise, add_partners }
+import ./streams { add_noise, add_partners, names }
 
 const layout = Layout { array_bits: 1 << 19, tier_bits: 64, tiers: 10 }
-
-fn names(sketch: Sketch) -> List<Text> { sketch.broadest().map(entry => entry.key.utf8_lossy()) }
 
 test "the broadest keys come first, and plays by one listener don't count" {
   var sketch = Sketch.new(layout, shortlist_size: 3)

@@ -13,3 +13,8 @@ pub fn add_noise(edit sketch: Sketch, fill: F64) {
     key += 1
   }
 }
+
+// Returns the keys on the shortlist, in order.
+pub fn names(sketch: Sketch) -> List<Text> {
+  sketch.broadest().map(entry => entry.key.utf8_lossy())
+}
