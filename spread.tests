@@ -3,8 +3,8 @@ const tiny = Layout { array_bits: 100, tier_bits: 4, tiers: 3 }
 
 data Pair { key: u8, partner: u8 }
 
-fn sketch_of(pairs: [Pair]) -> Sketch {
-  var sketch = Sketch.new(tiny)
+fn sketch_of(pairs: [Pair], shortlist_size: Size = 100) -> Sketch {
+  var sketch = Sketch.new(tiny, shortlist_size)
   for pair in pairs { sketch.add([pair.key], [pair.partner]) }
   sketch
 }
@@ -84,10 +84,12 @@ test "many listeners differ from many plays by one" {
 }
 
 test "a sketch reads back with the same bits and shortlist" (pairs: List<Pair>) {
-  sketch = sketch_of(pairs)
+  sketch = sketch_of(pairs, shortlist_size: each(0, 1, 2, 100))
   expect bytes.try_decode<Sketch>(bytes.encode(sketch)) is some(restored)
     and restored.layout == sketch.layout
     and restored.bits == sketch.bits
+    and restored.shortlist_size() == sketch.shortlist_size()
+    and restored.shortlist.candidates == sketch.shortlist.candidates
     and restored.broadest() == sketch.broadest()
 }
 

@@ -1,6 +1,92 @@
 // A key that is clearly among the broadest has to reach the shortlist whatever came before it.
+import bytes
+import random
 import spread { Layout, Sketch }
 import ./streams { add_noise, add_partners, names }
+
+const small = Layout { array_bits: 1 << 18, tier_bits: 64, tiers: 10 }
+
+fn read_back(sketch: Sketch) -> Sketch {
+  bytes.try_decode<Sketch>(bytes.encode(sketch)) else panic("a saved sketch was refused")
+}
+
+type Break = saved | merged | merged_without_shortlist | merged_into_new | merged_and_saved
+
+// Returns a sketch to go on with. Unless it's only saved, it takes in a crowd of other keys.
+fn interrupted(take sketch: Sketch, kind: Break) -> Sketch {
+  if kind is :saved { return read_back(sketch) }
+
+  var other = Sketch.new(small, if kind is :merged_without_shortlist { 0 } else { 4 })
+  for key in 0..30 { add_partners(edit other, "other {key}", 100) }
+  add_noise(edit other, 0.3)
+  sketch.merge(other)
+
+  if kind is :merged_into_new {
+    var total = Sketch.new(small, sketch.shortlist_size())
+    total.merge(sketch)
+    return total
+  }
+
+  if kind is :merged_and_saved { read_back(sketch) } else { sketch }
+}
+
+test "a latecomer is listed after a break, and a broad key that has gone quiet stays" {
+  var sketch = Sketch.new(small, shortlist_size: 2)
+  add_partners(edit sketch, "quiet", 5000)
+
+  // The break comes with the candidates at each number up to their limit, and after a pruning.
+  for key in 0..each(0, 1, 2, 3, 4, 20) { add_partners(edit sketch, "early {key}", 500) }
+  sketch = interrupted(sketch, each(Break.all))
+  expect names(sketch)[0] == "quiet"
+
+  for key in 0..10 { add_partners(edit sketch, "before {key}", 500) }
+  add_partners(edit sketch, "late", 1500)
+  for key in 0..10 { add_partners(edit sketch, "after {key}", 500) }
+  expect names(sketch) == ["quiet", "late"]
+}
+
+// The plain version of a shortlist remembers every key, and estimates them all at the end.
+test "across several breaks, no key that's left out is clearly broader than one that's listed" {
+  var rng = random.new(each(1, 2)), sketch = Sketch.new(small, shortlist_size: each(1, 3, 10))
+  kind = each(Break.all)
+
+  // Each round favors other keys, so the leaders keep changing.
+  for round in 0..3 {
+    var pairs = List<(Int, Int)>()
+    for key in 0..80 {
+      for partner in 0..rng.below(400 << round) { pairs.push((key, partner)) }
+    }
+
+    rng.shuffle(edit pairs)
+    for (key, partner) in pairs { sketch.add("{key}", "{round} {partner}") }
+
+    listed = names(sketch)
+    expect listed.size == sketch.shortlist_size()
+    :about(bar) = sketch.broadest()[listed.size - 1].spread else panic("the last has no estimate")
+    for key in 0..80 {
+      if not listed.has("{key}") and sketch.estimate("{key}") is :about(estimate) {
+        expect F64(estimate.partners - bar.partners) < 3.0 * bar.standard_error
+      }
+    }
+
+    sketch = interrupted(sketch, kind)
+  }
+}
+
+test "a key that neither sketch was keeping is listed once it gains more partners" {
+  var sketch = Sketch.new(small, shortlist_size: 1), other = Sketch.new(small, shortlist_size: 0)
+  for key in 0..5 { add_partners(edit sketch, "{key}", 1000) }
+  add_partners(edit other, "hidden", 10_000)
+  sketch.merge(other)
+  if each(false, true) { sketch = read_back(sketch) }
+
+  // Its old partners set no new bit, so they count for nothing.
+  add_partners(edit sketch, "hidden", 10_000)
+  expect names(sketch) != ["hidden"]
+
+  add_partners(edit sketch, "hidden", 11_000)
+  expect names(sketch) == ["hidden"]
+}
 
 type Noise = added | merged
 
