@@ -3,6 +3,7 @@
 ## Open questions about the spec
 - The spec doesn't say what a merge does to the shortlist. The bits don't remember their keys, so a merge can only choose among the keys that the two sketches were keeping. A key that is broad only in the combined streams is estimated properly, but may be missing from the shortlist until the caller passes it to `consider`.
 - The spec doesn't say where "lost in the background noise" begins. Here it's three standard deviations for `estimate`. The shortlist asks for more as more bits are set, and about six at 20 million.
+- The spec calls a key saturated even if it was noise that set its bits, and so does `estimate`. It doesn't say whether such a key belongs on the shortlist. Here it doesn't: once the array is so full that noise is likely to saturate some key, the shortlist is empty. With the default tiers, that's from a fill of about 0.996.
 
 ## Rules that must always hold
 1. Playing the same song again counts for nothing: repeating a pair never changes the bit array.

@@ -92,6 +92,7 @@ fn Shortlist.prune(edit self, layout: Layout, bits: BitArray) {
 internal fn Shortlist.broadest(self, layout: Layout, bits: BitArray) -> List<Entry> {
   require bits.size == layout.array_bits
 
+  if is_too_full(layout, bits) { return [] }
   var entries = ranked(@candidates, layout, bits, evidence_to_be_listed(bits))
   entries.retain(entry => entry.spread is not :indistinguishable)
   entries.truncate(@capacity)
@@ -104,6 +105,13 @@ internal fn Shortlist.broadest(self, layout: Layout, bits: BitArray) -> List<Ent
 // seldom gets any of them listed.
 fn evidence_to_be_listed(bits: BitArray) -> F64 {
   max(reading.usual_evidence, F64(bits.ones).log1p())
+}
+
+// A saturated key has the most evidence that any key can have, as noise sets each of its bits with
+// a chance equal to the fill. Once even that isn't enough, the saturated keys may all be narrow
+// ones.
+fn is_too_full(layout: Layout, bits: BitArray) -> Bool {
+  -F64(layout.tiers * layout.tier_bits) * bits.fill().ln() < evidence_to_be_listed(bits)
 }
 
 // Estimates each key, and puts the broadest first. Ties go by the keys' bytes.

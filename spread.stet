@@ -69,7 +69,8 @@ pub fn Sketch.estimate(self, key: [u8]) -> Spread {
 }
 
 // Returns the keys with the most partners, broadest first, each with a fresh estimate. Saturated
-// keys lead. A key that noise could have put here is left out, so the list may be short or empty.
+// keys lead. A key that noise could easily have put here is left out, even if it's saturated, so
+// the list may be short or empty. That makes a lucky narrow key unlikely, but can't rule one out.
 pub fn Sketch.broadest(self) -> List<Entry> {
   claim result.size <= @shortlist_size()
   claim every entry in result { entry.spread is not :indistinguishable }

@@ -40,6 +40,43 @@ test "noise alone lists nothing, and doesn't push out a key that has gone quiet"
   expect names(sketch) == ["early"]
 }
 
+// At this fill, noise sets all 4,096 bits of about one key in 200.
+test "a key that noise has saturated isn't listed" {
+  var sketch = Sketch.new(Layout { array_bits: 1 << 20 }, shortlist_size: 10)
+  for key in 0..10 { add_partners(edit sketch, "broad {key}", 20_000) }
+  for key in 0..7_000_000 { sketch.add(u64(key).le_bytes(), "ann") }
+
+  expect List.filled_by(2000, key => sketch.estimate(u64(key).le_bytes())).has(:saturated)
+  expect sketch.broadest().is_empty()
+}
+
+// Noise sets all 32 bits of one key in 12 million at a fill of 0.6, and one in 90,000 at 0.7.
+test "a saturated key is listed until noise could have saturated one of the others" {
+  var sketch = Sketch.new(Layout { array_bits: 1 << 18, tier_bits: 16, tiers: 2 }, 3)
+  add_partners(edit sketch, "hit", 5000)
+  add_noise(edit sketch, 0.6)
+  expect names(sketch) == ["hit"]
+
+  add_noise(edit sketch, each(0.7, 0.9, 1.0))
+  expect sketch.broadest().is_empty()
+  expect sketch.estimate("hit") is :saturated
+}
+
+test "the luckiest narrow key is seldom listed, at any fill" {
+  fills = [0.2, 0.5, 0.9, 0.97, 0.98, 0.99, 0.999]
+  var mistakes = List.filled(fills.size, 0)
+  for seed in 0..30 {
+    var sketch = Sketch.new(Layout { ..layout, array_bits: 1 << 14, seed: [u8(seed); 16] }, 3)
+    for at, fill in fills {
+      add_noise(edit sketch, fill)
+      mistakes[at] += Int(not sketch.broadest().is_empty())
+    }
+  }
+
+  // With the evidence that `estimate` asks for, nearly all 30 sketches would list one.
+  for count in mistakes { expect count <= 4 }
+}
+
 type Order = broadest_first | broadest_last | shuffled
 
 test "the broadest keys are found in any order of arrival" {
