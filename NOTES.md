@@ -1,7 +1,7 @@
 # Notes
 
 ## Open questions about the spec
-- The spec doesn't say what a merge does to the shortlist. The bits don't remember their keys, so a merge can only choose among the keys that the two sketches were keeping. A key that is broad only in the combined streams is estimated properly, but may be missing from the shortlist until the caller passes it to `consider`.
+- The spec doesn't say what a merge does to the shortlist. The bits don't remember their keys, so a merge can only choose among the keys that the two sketches were keeping. A key that is broad only in the combined streams is estimated properly, but may be missing from the shortlist until it gains more partners or the caller passes it to `consider`. If the merge left it saturated, only `consider` helps.
 - The spec doesn't say where "lost in the background noise" begins. Here it's three standard deviations for `estimate`. The shortlist asks for more as more bits are set, and about six at 20 million.
 - The spec calls a key saturated even if it was noise that set its bits, and so does `estimate`. It doesn't say whether such a key belongs on the shortlist. Here it doesn't: once the array is so full that noise is likely to saturate some key, the shortlist is empty. With the default tiers, that's from a fill of about 0.996.
 
@@ -14,7 +14,7 @@
 
 ## Other rules
 - Saturated keys lead the shortlist, and equal estimates go in the order of the keys' bytes.
-- Once the shortlist has filled with saturated keys, `add` brings no other key onto it.
+- Once the shortlist has filled with saturated keys, only another saturated key can take the place of one. `add` soon stops looking for those, so which of them are listed depends on the order of the pairs. `merge` and `consider` still let them compete.
 - Which keys are near the end of the shortlist can depend on the order of the pairs. The bits can't.
 - Sketches with different shortlist sizes can be merged, and the one that's added to keeps its size.
 - An empty key or partner is like any other.

@@ -1,5 +1,5 @@
 import random
-import spread { Layout, Sketch }
+import spread { Estimate, Layout, Sketch }
 import ./streams { add_noise, add_partners, names }
 
 const layout = Layout { array_bits: 1 << 19, tier_bits: 64, tiers: 10 }
@@ -24,6 +24,30 @@ test "saturated keys lead, in the order of their bytes" {
 
   expect names(sketch) == ["y", "z", "a"]
   expect sketch.broadest()[1].spread is :saturated
+}
+
+test "equal estimates go in the order of their bytes, which also decides who makes the list" {
+  var sketch = Sketch.new(Layout { array_bits: 1 << 28 }, shortlist_size: 4)
+  for key in ["é", "b", "ab", "z", "", "a", "B"] { sketch.add(key, "ann") }
+
+  expect sketch.broadest().all(entry => entry.spread is :about(Estimate { partners: 1, .. }))
+  expect names(sketch) == ["", "B", "a", "ab"]
+}
+
+test "on a list that's full of saturated keys, only another saturated key takes a place" {
+  var sketch = Sketch.new(Layout { array_bits: 1 << 20, tier_bits: 16, tiers: 2 }, 1)
+  add_partners(edit sketch, "z", 5000)
+  expect names(sketch) == ["z"]
+  add_partners(edit sketch, "y", 5000)
+  expect names(sketch) == ["y"]
+
+  // A third key causes a pruning, which finds the list full. From then on, `add` stops looking.
+  add_partners(edit sketch, "b", 20)
+  add_partners(edit sketch, "a", 5000)
+  expect names(sketch) == ["y"]
+
+  sketch.consider("a")
+  expect names(sketch) == ["a"]
 }
 
 test "a size of 0 turns the shortlist off" {
