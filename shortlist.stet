@@ -104,7 +104,9 @@ internal fn Shortlist.broadest(self, layout: Layout, bits: BitArray) -> List<Ent
 // of under exp(-e), and there are about as many keys as set bits at most. So with this much, it
 // seldom gets any of them listed.
 fn evidence_to_be_listed(bits: BitArray) -> F64 {
-  max(reading.usual_evidence, F64(bits.ones).log1p())
+  claim result >= reading.usual_evidence
+
+  F64(bits.ones).log1p().max_ignoring_nan(reading.usual_evidence)
 }
 
 // A saturated key has the most evidence that any key can have, as noise sets each of its bits with
@@ -118,16 +120,74 @@ fn is_too_full(layout: Layout, bits: BitArray) -> Bool {
 fn ranked(keys: Set<List<u8>>, layout: Layout, bits: BitArray, min_evidence: F64) -> List<Entry> {
   require bits.size == layout.array_bits
 
-  var entries = keys.map(key => {
-    Entry { key, spread: Reading.of(layout, bits, layout.portion_of(key)).spread(min_evidence) }
-  })
+  claim result.size == keys.size
+  claim every entry in result {
+    keys.has(entry.key)
+      and identical(entry.spread, spread_of(layout, bits, entry.key, min_evidence))
+  }
 
+  claim every key in keys {
+    any entry in result { entry.key == key }
+  }
+
+  claim every later in 0..result.size {
+    every earlier in 0..later { result[earlier].key != result[later].key }
+  }
+
+  claim every later in 0..result.size {
+    every earlier in 0..later {
+      breadth(result[earlier].spread) > breadth(result[later].spread)
+        or (breadth(result[earlier].spread) == breadth(result[later].spread)
+          and result[earlier].key < result[later].key)
+    }
+  }
+
+  var entries = keys.map(key => Entry { key, spread: spread_of(layout, bits, key, min_evidence) })
   entries.sort_by(entry => (-breadth(entry.spread), entry.key[..]))
   entries
 }
 
-internal table breadth(spread: Spread) -> Int {
+fn spread_of(layout: Layout, bits: BitArray, key: [u8], min_evidence: F64) -> Spread {
+  require bits.size == layout.array_bits
+
+  Reading.of(layout, bits, layout.portion_of(key)).spread(min_evidence)
+}
+
+table breadth(spread: Spread) -> Int {
   :saturated         => Int.max_value()
   :about(estimate)   => estimate.partners
   :indistinguishable => 0
+}
+
+// Whether a key has the evidence that it needs to be listed.
+pub spec fn stands_out(layout: Layout, bits: BitArray, key: [u8]) -> Bool {
+  not is_too_full(layout, bits)
+    and spread_of(layout, bits, key, evidence_to_be_listed(bits)) is not :indistinguishable
+}
+
+// The order of the list. It doesn't use `breadth`, so that a slip there can't change it too.
+pub spec fn comes_before(first: Entry, second: Entry) -> Bool {
+  match (first.spread, second.spread) {
+    (:saturated, :saturated) => first.key < second.key
+    (:saturated, :about(_)) => true
+    (:about(a), :about(b)) =>
+      a.partners > b.partners or (a.partners == b.partners and first.key < second.key)
+    else => false
+  }
+}
+
+// The shortlist asks for more evidence than `estimate`, but gives the same answer when it has that.
+internal proof fn listing_agrees(layout: Layout, bits: BitArray, keys: Set<List<u8>>) {
+  require bits.size == layout.array_bits
+
+  spec strict = evidence_to_be_listed(bits)
+  spec usual = reading.usual_evidence
+
+  claim every key in keys {
+    if stands_out(layout, bits, key) {
+      identical(spread_of(layout, bits, key, strict), spread_of(layout, bits, key, usual))
+    }
+  } by {
+    reading.stricter_agrees(Reading.of(layout, bits, layout.portion_of(key)), usual, strict)
+  }
 }

@@ -74,17 +74,35 @@ pub fn Sketch.estimate(self, key: [u8]) -> Spread {
 pub fn Sketch.broadest(self) -> List<Entry> {
   claim result.size <= @shortlist_size()
   claim every entry in result { entry.spread is not :indistinguishable }
+  claim every entry in result { identical(entry.spread, @estimate(entry.key)) }
+  claim every entry in result { @is_keeping(entry.key) and @stands_out(entry.key) }
   claim every later in 0..result.size {
     every earlier in 0..later {
       result[earlier].key != result[later].key
-        and shortlist.breadth(result[earlier].spread) >= shortlist.breadth(result[later].spread)
+        and shortlist.comes_before(result[earlier], result[later])
     }
   }
 
+  // A key that's kept and stands out is left off only if the list is full of keys that beat it.
+  claim every key in @shortlist.candidates {
+    if @stands_out(key) and not any entry in result { entry.key == key } {
+      result.size == @shortlist_size() and every entry in result {
+        shortlist.comes_before(entry, Entry { key, spread: @estimate(key) })
+      }
+    }
+  }
+
+  proof shortlist.listing_agrees(@layout, @bits, @shortlist.candidates)
   @shortlist.broadest(@layout, @bits)
 }
 
 pub fn Sketch.shortlist_size(self) -> Size { @shortlist.capacity }
+
+// Whether the sketch remembers a key, which it has to in order to list it.
+pub spec fn Sketch.is_keeping(self, key: [u8]) -> Bool { @shortlist.candidates.has(key) }
+
+// Whether a key is far enough above the noise to be listed.
+pub spec fn Sketch.stands_out(self, key: [u8]) -> Bool { shortlist.stands_out(@layout, @bits, key) }
 
 // Adds all the pairs that `other` has seen. The shortlist keeps its size, and chooses among the
 // keys that either sketch was keeping. A key that is broad only in the two together may need
