@@ -18,6 +18,9 @@ internal type Shortlist {
 }
   claim @candidates.size <= 2 * @capacity
 
+  // No key is turned away while there's room on the list.
+  claim @gate is :open or @candidates.size >= @capacity
+
 internal fn Shortlist.new(capacity: Size) -> Shortlist {
   Shortlist { capacity, candidates: Set(), gate: if capacity == 0 { :closed } else { :open } }
 }
@@ -44,6 +47,8 @@ internal fn Shortlist.offer(
   proved require @gate.fits(layout)
 
   claim @gate.fits(layout) and @capacity == old @capacity
+  claim if (old @candidates).size < @capacity { @candidates.has(key) }
+  claim every other in old @candidates { @accounts_for(layout, bits, other) }
 
   // An open gate soon leads to a pruning, which sets a new one.
   if @gate.has_expired(bits) { @gate = :open }
@@ -58,6 +63,10 @@ internal fn Shortlist.admit(edit self, layout: Layout, bits: BitArray, key: [u8]
   proved require @gate.fits(layout)
 
   claim @gate.fits(layout) and @capacity == old @capacity
+  claim if @capacity > 0 { @candidates.has(key) }
+  claim every other: List<u8> {
+    if (old self).accounts_for(layout, bits, other) { @accounts_for(layout, bits, other) }
+  }
 
   if @capacity == 0 or @candidates.has(key) { return }
   if @candidates.size == 2 * @capacity { @prune(layout, bits) }
@@ -72,20 +81,54 @@ internal fn Shortlist.merge(edit self, layout: Layout, bits: BitArray, other: Sh
 
   claim @gate.fits(layout) and @capacity == old @capacity
 
-  for key in other.candidates { @admit(layout, bits, key) }
+  claim every key in old @candidates { @accounts_for(layout, bits, key) }
+  claim every key in other.candidates { @accounts_for(layout, bits, key) }
+
+  for key in other.candidates {
+    invariant every kept in old @candidates { @accounts_for(layout, bits, kept) }
+    invariant every done in other.candidates {
+      _rest.has(done) or @accounts_for(layout, bits, done)
+    }
+
+    @admit(layout, bits, key)
+  }
 }
 
 // Keeps the broader half. A key that doesn't stand out from the noise yet may still be kept.
 fn Shortlist.prune(edit self, layout: Layout, bits: BitArray) {
   require bits.size == layout.array_bits
   proved require @gate.fits(layout)
+  proved require @candidates.size >= @capacity
 
-  claim @gate.fits(layout) and @capacity == old @capacity and @candidates.size <= @capacity
+  claim @gate.fits(layout) and @capacity == old @capacity and @candidates.size == @capacity
+  claim every key: List<u8> {
+    if (old self).accounts_for(layout, bits, key) { @accounts_for(layout, bits, key) }
+  }
 
   var kept = ranked(@candidates, layout, bits, 0.0)
+  spec all = kept
   kept.truncate(@capacity)
   @candidates.clear()
-  for entry in kept { @candidates.add(entry.key) }
+  for done, entry in kept {
+    invariant @candidates.size == done
+    invariant every at in 0..done { @candidates.key_at(at) == kept[at].key }
+
+    @candidates.add(entry.key)
+  }
+
+  prove every key: List<u8> {
+    if (old self).accounts_for(layout, bits, key) { @accounts_for(layout, bits, key) }
+  } by {
+    spec floor = breadth_of(layout, bits, key)
+    if @capacity > 0 and breadth(all[@capacity - 1].spread) < floor {
+      few_reach(all, @capacity - 1, floor)
+      prove (old @candidates).has(key)
+      prove @candidates.has(key)
+    } else {
+      prove every other in @candidates.keys() { breadth_of(layout, bits, other) >= floor }
+    }
+  }
+
   if kept.get(@capacity - 1) is some(bar) { @gate = Gate.at(bar.spread, layout, bits.fill()) }
 }
 
@@ -142,6 +185,11 @@ fn ranked(keys: Set<List<u8>>, layout: Layout, bits: BitArray, min_evidence: F64
     }
   }
 
+  claim every floor: Int {
+    result.count(entry => breadth(entry.spread) >= floor)
+      == keys.keys().count(key => breadth(spread_of(layout, bits, key, min_evidence)) >= floor)
+  }
+
   var entries = keys.map(key => Entry { key, spread: spread_of(layout, bits, key, min_evidence) })
   entries.sort_by(entry => (-breadth(entry.spread), entry.key[..]))
   entries
@@ -149,6 +197,9 @@ fn ranked(keys: Set<List<u8>>, layout: Layout, bits: BitArray, min_evidence: F64
 
 fn spread_of(layout: Layout, bits: BitArray, key: [u8], min_evidence: F64) -> Spread {
   require bits.size == layout.array_bits
+
+  claim never panics
+  claim terminates
 
   Reading.of(layout, bits, layout.portion_of(key)).spread(min_evidence)
 }
@@ -163,6 +214,19 @@ table breadth(spread: Spread) -> Int {
 pub spec fn stands_out(layout: Layout, bits: BitArray, key: [u8]) -> Bool {
   not is_too_full(layout, bits)
     and spread_of(layout, bits, key, evidence_to_be_listed(bits)) is not :indistinguishable
+}
+
+// A key is a candidate, or else there are enough candidates that are as broad to fill the list.
+pub spec fn Shortlist.accounts_for(self, layout: Layout, bits: BitArray, key: [u8]) -> Bool {
+  @candidates.has(key)
+    or @candidates.keys()
+        .count(other => breadth_of(layout, bits, other) >= breadth_of(layout, bits, key))
+      >= @capacity
+}
+
+// This goes by the likeliest number of partners, even for a key that is still lost in the noise.
+spec fn breadth_of(layout: Layout, bits: BitArray, key: [u8]) -> Int {
+  breadth(spread_of(layout, bits, key, 0.0))
 }
 
 // The order of the list. It doesn't use `breadth`, so that a slip there can't change it too.
@@ -190,4 +254,12 @@ internal proof fn listing_agrees(layout: Layout, bits: BitArray, keys: Set<List<
   } by {
     reading.stricter_agrees(Reading.of(layout, bits, layout.portion_of(key)), usual, strict)
   }
+}
+
+// If nothing from a position on reaches a breadth, then only the entries before it can.
+proof fn few_reach(entries: [Entry], from: Int, floor: Int) {
+  require 0 <= from <= entries.size
+  require every at in from..entries.size { breadth(entries[at].spread) < floor }
+
+  claim entries.count(entry => breadth(entry.spread) >= floor) <= from
 }

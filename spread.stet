@@ -52,6 +52,10 @@ pub fn Sketch.add(edit self, key: [u8], partner: [u8]) {
   }
 
   claim if (old self).has_bit(target) { identical(self, old self) }
+  claim every other in old @shortlist.candidates { @accounts_for(other) }
+  claim if not (old self).has_bit(target) and (old @shortlist.candidates).size < @shortlist_size() {
+    @is_keeping(key)
+  }
 
   portion = @layout.portion_of(key)
   slot = @layout.slot_of(portion, partner)
@@ -101,6 +105,12 @@ pub fn Sketch.shortlist_size(self) -> Size { @shortlist.capacity }
 // Whether the sketch remembers a key, which it has to in order to list it.
 pub spec fn Sketch.is_keeping(self, key: [u8]) -> Bool { @shortlist.candidates.has(key) }
 
+// Whether the sketch is keeping a key, or else a whole shortlist of keys that are at least as
+// broad.
+pub spec fn Sketch.accounts_for(self, key: [u8]) -> Bool {
+  @shortlist.accounts_for(@layout, @bits, key)
+}
+
 // Whether a key is far enough above the noise to be listed.
 pub spec fn Sketch.stands_out(self, key: [u8]) -> Bool { shortlist.stands_out(@layout, @bits, key) }
 
@@ -117,6 +127,11 @@ pub fn Sketch.merge(edit self, other: Sketch) fails DifferentLayouts {
     }
   }
 
+  claim every key in old @shortlist.candidates { @accounts_for(key) }
+  claim if succeeds {
+    every key in other.shortlist.candidates { @accounts_for(key) }
+  }
+
   if @layout != other.layout { fail DifferentLayouts {} }
   @bits.merge(other.bits)
   @shortlist.merge(@layout, @bits, other.shortlist)
@@ -126,6 +141,8 @@ pub fn Sketch.merge(edit self, other: Sketch) fails DifferentLayouts {
 pub fn Sketch.consider(edit self, key: [u8]) {
   claim @layout == old @layout and @shortlist_size() == (old self).shortlist_size()
   claim identical(@bits, old @bits)
+  claim if @shortlist_size() > 0 { @is_keeping(key) }
+  claim every other in old @shortlist.candidates { @accounts_for(other) }
 
   @shortlist.admit(@layout, @bits, key)
 }
