@@ -12,6 +12,9 @@ pub type BitArray {
   claim @words.size == @size.ceil_div(64)
   claim @ones == @words.sum(word => word.count_ones())
 
+  // The last word's spare bits are clear, so they don't count toward the fill.
+  claim @size % 64 == 0 or @words[@size / 64] < mask_of(@size)
+
 pub fn BitArray.new(size: BitCount) -> BitArray {
   claim result.size == size
   claim every at in 0..size { not result.has(at) }
@@ -22,6 +25,9 @@ pub fn BitArray.new(size: BitCount) -> BitArray {
 // Returns none unless there are just enough words, with no bit set beyond the size.
 pub fn BitArray.from_words(size: BitCount, take words: List<u64>) -> BitArray? {
   claim if result is some(bits) { bits.size == size and bits.words == old words }
+  claim every bits: BitArray {
+    if bits.size == size and bits.words == old words { result == bits }
+  }
 
   if words.size != size.ceil_div(64) { return none }
   if size % 64 != 0 and words[size / 64] >= mask_of(size) { return none }

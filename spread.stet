@@ -166,6 +166,15 @@ data SavedSketch {
   candidates: Set<List<u8>>,
 }
 
+// What's saved is enough to rebuild the sketch, and is never refused. Only the gate is lost.
+pub proof fn saving_loses_nothing(sketch: Sketch) {
+  claim Sketch.from_stand_in(sketch.stand_in()) is some(restored)
+    and restored.layout == sketch.layout
+    and restored.bits == sketch.bits
+    and restored.shortlist_size() == sketch.shortlist_size()
+    and identical(restored.shortlist.candidates, sketch.shortlist.candidates)
+}
+
 pub Sketch is Bytes
 
 pub Sketch is StandIn {
