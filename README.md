@@ -63,7 +63,20 @@ Each key has `tiers` tiers of `tier_bits` bits, scattered over the array. Half o
 
 Noise alone gets about one key in 700 an estimate, of about the size in the last column. So if you ask about very many keys, expect some of those. If the array fills up, every key is saturated.
 
-Memory is the array, and up to twice `shortlist_size` keys. On one core, 16 million pairs over 3 million keys took 160 ns each, and an estimate takes about 25 µs. When no key stands out from the rest, the shortlist has more to do: a pair then takes about 1 µs, or 5 µs with a shortlist of 10,000.
+## Memory and speed
+Memory is the array, and up to twice `shortlist_size` keys. With the default tiers, an estimate takes 10 to 30 µs on one core, and `broadest` makes up to twice `shortlist_size` of them.
+
+What a pair costs depends on how many keys are close to making the shortlist. It's cheapest when a few keys stand out: 16 million pairs over 3 million such keys took 100 to 160 ns each, with a shortlist of 100. It's dearest when keys grow side by side, since they keep overtaking each other. slow/speed.stet times these streams in 2^26 bits. The times are in µs a pair, and vary this much from one run or machine to another:
+
+| Stream | No shortlist | Of 100 | Of 1,000 | Of 10,000 |
+|-|-|-|-|-|
+| 20,000 keys of 200 partners, one key after another | up to 0.2 | 0.5 | 0.5 | up to 0.2 |
+| 2 million keys of one partner | up to 0.2 | 1 to 3 | 2 to 5 | 4 to 7 |
+| 20,000 keys of 200 partners, side by side | up to 0.2 | 1 to 8 | 3 to 17 | up to 0.2 |
+| 3,001 keys of 50 partners, side by side | up to 0.2 | 5 to 11 | 11 to 26 | up to 0.2 |
+| 30,001 keys of 50 partners, side by side | up to 0.2 | 2 to 3 | 3 to 7 | 10 to 19 |
+
+A shortlist is nearly free while there are at most twice as many keys as it holds. At worst, pairs average three estimates each. The cost isn't even: now and then, one `add` estimates twice `shortlist_size` keys, which takes a third of a second with a shortlist of 10,000.
 
 ## What's proved
 - Adding a pair sets its one bit and no other. Adding it again changes nothing, whatever was added in between.

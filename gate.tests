@@ -39,6 +39,17 @@ test "a key passes if its full estimate is above the bar, and not if it's below"
   }
 }
 
+test "one tier is enough to turn away a key that is far below the bar" {
+  var bits = BitArray.new(small.array_bits)
+  for key in 0..300 { _ = grow(edit bits, :open, "{key}", 50) }
+
+  var screen = Screen.at(Estimate { partners: 1000, standard_error: 80.0 }, small, bits.fill())
+  screen.checks.truncate(1)
+  for key in 0..300 {
+    expect not Gate.screening(screen).passes(small, bits, small.portion_of("{key}"))
+  }
+}
+
 test "a bar that's known exactly has every pair watched" {
   gate = Gate.at(:about(Estimate { partners: 2, standard_error: 0.0 }), small, 1e-9)
   expect gate.watches(Slot { tier: 0, index: 0 })
