@@ -53,3 +53,6 @@ test "any bits give a finite error" (zeros: [Zeros; 4], fill: Percent) {
 
 expect "{Spread.about(Estimate { partners: 12_345, standard_error: 1020.4 })}"
   == "about 12,345 ± 1,020"
+
+expect "{Spread.saturated}" == "saturated"
+expect "{Spread.indistinguishable}" == "indistinguishable"

@@ -1,3 +1,6 @@
+import sim
+import tasks
+
 // It's small enough that pairs often land on the same bit.
 const tiny = Layout { array_bits: 100, tier_bits: 4, tiers: 3 }
 
@@ -81,6 +84,38 @@ test "many listeners differ from many plays by one" {
 
   // The hit's bits are noise to other keys, and now one set bit could be chance.
   expect sketch.estimate("lullaby") is :indistinguishable
+}
+
+test "every byte of a long key or partner counts" {
+  var sketch = Sketch.new(Layout { array_bits: 1 << 28 }, shortlist_size: 0)
+  long = List.filled(300, u8(0))
+  var others = List<List<u8>>()
+  for at in 0..300 {
+    others.push(List.filled_by(300, index => u8(Int(index == at))))
+    others.push(copy long[..at])
+  }
+
+  // The keys are tried while only one bit is set, so that there's no noise to speak of.
+  sketch.add(long, long)
+  for key in others { expect sketch.estimate(key) is :indistinguishable }
+
+  for partner in others { sketch.add(long, partner) }
+  expect sketch.estimate(long) is :about(estimate) and 550 < estimate.partners < 650
+}
+
+test "a layout needs room for a key's portion" {
+  sim.allow_panics(1)
+  array_bits = each(11, 12)
+  made = tasks.isolated(() => Layout { ..tiny, array_bits }.array_bits) catch _ { 0 }
+  expect made == if array_bits == 12 { 12 } else { 0 }
+}
+
+test "asking for a bit beyond the array panics, even within the last word" {
+  sim.allow_panics(1)
+  sketch = Sketch.new(tiny)
+  expect not sketch.has_bit(99)
+  at = each(100, 127)
+  expect tasks.isolated(() => sketch.has_bit(at)) fails tasks.StopReport { .. }
 }
 
 test "a sketch reads back with the same bits and shortlist" (pairs: List<Pair>) {

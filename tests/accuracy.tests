@@ -36,6 +36,31 @@ test "estimates are centered on the truth, and their standard error is honest" {
   expect 0.6 < squares / F64(keys) < 1.4
 }
 
+// These are the rows of the table in README.md.
+test "errors, and the partners needed to stand out, are as documented" {
+  (tier_bits, fill, percent, needed) = each(
+    (256, 0.01, 4.0, 10),
+    (256, 0.2, 5.0, 45),
+    (256, 0.5, 7.0, 90),
+    (256, 0.9, 17.0, 300),
+    (32, 0.2, 15.0, 18),
+    (1024, 0.2, 2.4, 90),
+  )
+
+  var sketch = without_shortlist(Layout { ..layout, tier_bits })
+  add_partners(edit sketch, "broad", 100_000)
+  for key in 0..100 { add_partners(edit sketch, "narrow {key}", needed) }
+  add_noise(edit sketch, fill)
+
+  :about(broad) = sketch.estimate("broad") else panic("the broad key has no estimate")
+  expect (100.0 * broad.standard_error / F64(broad.partners) / percent - 1.0).abs() < 0.1
+  expect F64((broad.partners - 100_000).abs()) < 3.0 * broad.standard_error
+
+  // With just the partners needed, a key is about as likely to stand out as not.
+  spreads = List.filled_by(100, key => sketch.estimate("narrow {key}"))
+  expect 30 <= spreads.count(found => found is :about(_)) <= 70
+}
+
 test "keys that were never added are seldom mistaken for real ones" {
   var sketch = without_shortlist(Layout { array_bits: 1 << 17, tier_bits: 64, tiers: 6 })
   add_noise(edit sketch, each(0.001, 0.2, 0.8))
