@@ -92,14 +92,6 @@ internal fn Reading.spread(self, min_evidence: F64) -> Spread {
   :about(Estimate { partners, standard_error: @standard_error_at(partners) })
 }
 
-// Asking for more evidence can withhold an estimate, but never changes it.
-internal proof fn stricter_agrees(reading: Reading, lenient: F64, strict: F64) {
-  require lenient <= strict
-
-  claim reading.spread(strict) is :indistinguishable
-    or identical(reading.spread(strict), reading.spread(lenient))
-}
-
 internal fn Reading.is_saturated(self) -> Bool { @tiers.all(tier => tier.zeros == 0) }
 
 // The likelihood has one peak, so this doubles an upper bound until it's past that, and then

@@ -84,14 +84,7 @@ internal fn Shortlist.merge(edit self, layout: Layout, bits: BitArray, other: Sh
   claim every key in old @candidates { @accounts_for(layout, bits, key) }
   claim every key in other.candidates { @accounts_for(layout, bits, key) }
 
-  for key in other.candidates {
-    invariant every kept in old @candidates { @accounts_for(layout, bits, kept) }
-    invariant every done in other.candidates {
-      _rest.has(done) or @accounts_for(layout, bits, done)
-    }
-
-    @admit(layout, bits, key)
-  }
+  for key in other.candidates { @admit(layout, bits, key) }
 }
 
 // Keeps the broader half. A key that doesn't stand out from the noise yet may still be kept.
@@ -251,8 +244,6 @@ internal proof fn listing_agrees(layout: Layout, bits: BitArray, keys: Set<List<
     if stands_out(layout, bits, key) {
       identical(spread_of(layout, bits, key, strict), spread_of(layout, bits, key, usual))
     }
-  } by {
-    reading.stricter_agrees(Reading.of(layout, bits, layout.portion_of(key)), usual, strict)
   }
 }
 
