@@ -2,7 +2,7 @@
 
 ## Open questions about the spec
 - The spec doesn't say what a merge does to the shortlist. The bits don't remember their keys, so a merge can only choose among the keys that the two sketches were keeping. A key that is broad only in the combined streams is estimated properly, but may be missing from the shortlist until it gains more partners or the caller passes it to `consider`. If the merge left it saturated, only `consider` helps.
-- The spec doesn't say where "lost in the background noise" begins. Here it's three standard deviations for `estimate`. The shortlist asks for more as more bits are set, and about six at 20 million.
+- The spec doesn't say where "lost in the background noise" begins. Here it's three standard deviations for `estimate`. The shortlist asks for more as more bits are set, and about six at 20 million. No threshold rules out a lucky narrow key, and README.md says how often one is listed.
 - The spec calls a key saturated even if it was noise that set its bits, and so does `estimate`. It doesn't say whether such a key belongs on the shortlist. Here it doesn't: once the array is so full that noise is likely to saturate some key, the shortlist is empty. With the default tiers, that's from a fill of about 0.996.
 
 ## Rules that must always hold
@@ -10,7 +10,7 @@
 2. It doesn't matter where I count: merged arrays equal the array of the combined streams. Sketches that can't be merged are refused, and left as they were.
 3. An estimate is never negative, and other keys' traffic doesn't inflate it.
 4. I'm never given a number that means nothing: a key whose bits are all set is saturated, and one that is lost in the noise is indistinguishable.
-5. The shortlist never outgrows the size that I chose, and a key that is clearly among the broadest is on it.
+5. The shortlist never outgrows the size that I chose, and a key that is clearly among the broadest is on it, even if the sketch was merged or read back before that key's pairs came.
 
 ## Other rules
 - Saturated keys lead the shortlist, and equal estimates go in the order of the keys' bytes.

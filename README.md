@@ -36,9 +36,9 @@ Keys and partners are bytes, so pass text as it is, and a number as `u64(id).le_
 | `Sketch.new(layout, shortlist_size = 100)` | Makes an empty sketch. A size of 0 turns the shortlist off. |
 | `add(key, partner)` | Records a pair, by setting one bit. |
 | `estimate(key)` | Returns `:about` with `partners` and a `standard_error`, `:saturated` if all the key's bits are set, or `:indistinguishable` if it's less than three standard deviations above the noise. |
-| `broadest()` | Returns the shortlist, broadest first, with fresh estimates. It asks for more evidence than `estimate` does, so that the luckiest of millions of narrow keys isn't listed. |
+| `broadest()` | Returns the shortlist, broadest first, with fresh estimates. It asks for more evidence than `estimate` does, even of a saturated key, so that the luckiest of millions of narrow keys is less likely to be listed. |
 | `merge(other)` | Adds another sketch's pairs. It fails with `DifferentLayouts` unless the layouts are equal. |
-| `consider(key)` | Lets a key compete for the shortlist. The bits don't remember their keys, so after a merge this is the way to list one that neither sketch was keeping. |
+| `consider(key)` | Lets a key compete for the shortlist. The bits don't remember their keys, so after a merge this is the way to list one that neither sketch was keeping, unless it goes on gaining partners. |
 | `fill()`, `has_bit(at)` | Return the share of the array that's set, and one of its bits. |
 | `bytes.encode(sketch)`, `bytes.try_decode<Sketch>(b)` | Save a sketch and read it back. The bytes include the seed and the shortlist's keys. |
 
@@ -63,6 +63,8 @@ Each key has `tiers` tiers of `tier_bits` bits, scattered over the array. Half o
 
 Noise alone gets about one key in 700 an estimate, of about the size in the last column. So if you ask about very many keys, expect some of those. If the array fills up, every key is saturated.
 
+A lucky narrow key can also get onto a shortlist that has room, with an estimate that's too high. With the default tiers and only keys of one partner, that happened in up to 1 sketch in 25 at a fill of 0.2 or more, 1 in 4 at 0.01, and 1 in 3 at 0.001. Once the array is so full that noise is likely to saturate a key, which is a fill of about 0.996 with those tiers, the shortlist is empty.
+
 ## Memory and speed
 Memory is the array, and up to twice `shortlist_size` keys. With the default tiers, an estimate takes 10 to 30 µs on one core, and `broadest` makes up to twice `shortlist_size` of them.
 
@@ -79,16 +81,30 @@ What a pair costs depends on how many keys are close to making the shortlist. It
 A shortlist is nearly free while there are at most twice as many keys as it holds. At worst, pairs average three estimates each. The cost isn't even: now and then, one `add` estimates twice `shortlist_size` keys, which takes a third of a second with a shortlist of 10,000.
 
 ## What's proved
+Of the bits and estimates:
 - Adding a pair sets its one bit and no other. Adding it again changes nothing, whatever was added in between.
 - Merging the sketches of two streams gives the same bits as one sketch that saw both. A merge fails exactly when the layouts differ, and then changes nothing.
 - A number that `estimate` gives is at least 1, so it's never negative.
 - `estimate` reports a key as saturated exactly when all its bits are set.
-- The shortlist is never longer than its size, has no key twice and none marked indistinguishable, and is in order of its estimates.
+
+Of the shortlist, which is drawn from the keys that the sketch is keeping:
+- It's never longer than its size, and has no key twice and none marked indistinguishable. Each entry has just what `estimate` gives for its key.
+- Saturated keys come first, then higher estimates before lower ones, and ties go in the order of the keys' bytes.
+- Each listed key is being kept and stands out from the noise. Any such key is listed, unless the list is full of keys that come before it. What counts as standing out is only tested.
+- A key is kept if it sets a new bit while fewer than `shortlist_size` keys are, or if it's passed to `consider` and the shortlist isn't off. Whether `add` notices a broad key after that is only tested.
+- `add`, `merge` and `consider` drop a kept key only if at least `shortlist_size` keys that are as broad remain. That includes the keys that the other sketch in a merge was keeping. Here breadth is the likeliest number of partners at that moment, even for a key that's lost in the noise.
+
+Of saving:
+- The parts of a sketch that are saved are always accepted back, and give the same layout, bits, shortlist size and kept keys. Turning those parts into bytes and back is only tested.
 
 ## What's only tested
-- How close estimates and their standard errors are, and where a key becomes indistinguishable. These are compared with true counts at several levels of noise.
-- That the broadest keys are the ones on the shortlist, and that each entry has its key's estimate. It's a matter of chance near the end of the list, where keys within a few standard errors of each other may change places.
-- That a saved sketch reads back, and that a malformed one is refused. There's no checksum, so a flipped bit in the array isn't noticed.
-- The full size: test/scale.stet runs 3 million keys, one of them with a million partners.
+- That the hashes scatter keys and partners evenly, use all their bytes, and give the bits that they gave in the first release.
+- How close estimates and their standard errors are, and where a key becomes indistinguishable. These are compared with true counts at several levels of noise, including each row of the table of errors.
+- That a key that is clearly among the broadest gets onto the shortlist, in any order of arrival, after a merge, after a sketch is read back, and as the array fills. It's a matter of chance near the end of the list, where keys within a few standard errors of each other may change places.
+- That noise seldom gets a key listed at a fill of 0.2 or more, and that the list is empty once noise can saturate keys.
+- That a saved sketch reads back, including one from the first release, and that a malformed one is refused. There's no checksum, so a flipped bit in the array isn't noticed.
+- That the shortlist estimates few of the keys that it's offered. The times above are measured by hand.
+- The full size: test/scale.stet runs 3 million keys, one of them with a million partners, and test/broad_key.stet takes one key to 100 million.
 
-A layout's limits are checked at run time, and so is the position given to `has_bit`. Breaking one panics.
+## What's checked at run time
+A layout's limits, and the position given to `has_bit`. Breaking one panics.

@@ -138,7 +138,8 @@ internal fn Shortlist.broadest(self, layout: Layout, bits: BitArray) -> List<Ent
 // The luckiest of millions of narrow keys is well over three standard deviations above the noise,
 // and it's just the key that a shortlist would pick. Noise gives a key evidence of e with a chance
 // of under exp(-e), and there are about as many keys as set bits at most. So with this much, it
-// seldom gets any of them listed.
+// seldom gets any of them listed. It does so more often in a nearly empty array, where a narrow
+// key's own few bits are a good part of the evidence.
 fn evidence_to_be_listed(bits: BitArray) -> F64 {
   claim result >= reading.usual_evidence
 
