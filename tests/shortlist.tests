@@ -159,6 +159,16 @@ test "no key that's left out is clearly broader than one that's listed" {
   }
 }
 
+// All three of this key's partners fall in high tiers, so its first four tiers are empty.
+test "a key with three partners takes the place of a key with one" {
+  var sketch = Sketch.new(Layout { array_bits: 1 << 26 }, shortlist_size: 1)
+  for key in ["a", "b", "c"] { add_partners(edit sketch, key, 1) }
+  add_partners(edit sketch, "song 3542", 3)
+
+  expect sketch.estimate("song 3542") is :about(Estimate { partners: 3, .. })
+  expect names(sketch) == ["song 3542"]
+}
+
 test "a latecomer gets onto a list that has long been full" {
   var sketch = Sketch.new(layout, shortlist_size: 3)
   for key in 0..50 { add_partners(edit sketch, "{key}", 1000) }
