@@ -14,8 +14,11 @@ import ./reading {
 // that it passes the bar by three of those unseen is about exp(-9).
 const looks_per_standard_error = 3.0
 
-// A key is turned away early once it's this many standard deviations behind one that's at the bar.
-const slack = 3.5
+// A key is turned away early once it's this many standard deviations behind one that's at the bar,
+// and this many bits more. The bits matter when the bar is only a few partners, since then a key's
+// whole lead may be a bit or two in tiers that haven't been read.
+const slack_deviations = 3.5
+const slack_bits = 2.0
 
 // A gate expires once this share of the bits that were clear when it was made have been set.
 const lifetime = 0.25
@@ -58,12 +61,15 @@ fn Screen.at(bar: Estimate, layout: Layout, fill: F64) -> Screen {
   }
 
   checks.sort_by(check => -check.variance(layout))
-  var total = 0.0, done = 0.0
+  var total = 0.0, unread = 0.0, best_unread_bit = 0.0
   for check in checks { total += check.variance(layout) }
-  for edit check in checks {
+  for edit check in reverse checks {
     // A key that's at the bar has a score that starts and ends at 0, and strays most in between.
-    done += check.variance(layout)
-    check.min_score = -slack * (done * (total - done) / total).sqrt()
+    deviation = (unread * (total - unread) / total).sqrt()
+    check.min_score = -(slack_deviations * deviation + slack_bits * best_unread_bit)
+
+    unread += check.variance(layout)
+    best_unread_bit = max(best_unread_bit, slope_of(check.rate, check.chance_set, 1, 0))
   }
 
   Screen { first_watched_tier, checks, max_fill: fill + lifetime * (1.0 - fill) }
