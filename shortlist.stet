@@ -218,9 +218,14 @@ pub spec fn Shortlist.accounts_for(self, layout: Layout, bits: BitArray, key: [u
       >= @capacity
 }
 
-// This goes by the likeliest number of partners, even for a key that is still lost in the noise.
+// This goes by the likeliest number of partners, even for a key that is still lost in the noise. It
+// doesn't use `breadth`, so that a slip there can't change it too.
 spec fn breadth_of(layout: Layout, bits: BitArray, key: [u8]) -> Int {
-  breadth(spread_of(layout, bits, key, 0.0))
+  match spread_of(layout, bits, key, 0.0) {
+    :indistinguishable => 0
+    :about(estimate) => estimate.partners
+    :saturated => Int.max_value()
+  }
 }
 
 // The order of the list. It doesn't use `breadth`, so that a slip there can't change it too.
