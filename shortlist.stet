@@ -49,6 +49,7 @@ internal fn Shortlist.offer(
   claim @gate.fits(layout) and @capacity == old @capacity
   claim if (old @candidates).size < @capacity { @candidates.has(key) }
   claim every other in old @candidates { @accounts_for(layout, bits, other) }
+  claim every kept in @candidates { kept == key or (old @candidates).has(kept) }
 
   // An open gate soon leads to a pruning, which sets a new one.
   if @gate.has_expired(bits) { @gate = :open }
@@ -64,6 +65,7 @@ internal fn Shortlist.admit(edit self, layout: Layout, bits: BitArray, key: [u8]
 
   claim @gate.fits(layout) and @capacity == old @capacity
   claim if @capacity > 0 { @candidates.has(key) }
+  claim every kept in @candidates { kept == key or (old @candidates).has(kept) }
   claim every other: List<u8> {
     if (old self).accounts_for(layout, bits, other) { @accounts_for(layout, bits, other) }
   }
@@ -83,6 +85,7 @@ internal fn Shortlist.merge(edit self, layout: Layout, bits: BitArray, other: Sh
 
   claim every key in old @candidates { @accounts_for(layout, bits, key) }
   claim every key in other.candidates { @accounts_for(layout, bits, key) }
+  claim every kept in @candidates { (old @candidates).has(kept) or other.candidates.has(kept) }
 
   for key in other.candidates { @admit(layout, bits, key) }
 }
@@ -94,6 +97,7 @@ fn Shortlist.prune(edit self, layout: Layout, bits: BitArray) {
   proved require @candidates.size >= @capacity
 
   claim @gate.fits(layout) and @capacity == old @capacity and @candidates.size == @capacity
+  claim every key in @candidates { (old @candidates).has(key) }
   claim every key: List<u8> {
     if (old self).accounts_for(layout, bits, key) { @accounts_for(layout, bits, key) }
   }

@@ -38,6 +38,7 @@ DifferentLayouts is Shown {
 pub fn Sketch.new(layout: Layout, shortlist_size: Size = 100) -> Sketch {
   claim result.layout == layout and result.shortlist_size() == shortlist_size
   claim every at in 0..layout.array_bits { not result.has_bit(at) }
+  claim every key: List<u8> { not result.is_keeping(key) }
 
   Sketch { layout, bits: BitArray.new(layout.array_bits), shortlist: Shortlist.new(shortlist_size) }
 }
@@ -53,6 +54,7 @@ pub fn Sketch.add(edit self, key: [u8], partner: [u8]) {
 
   claim if (old self).has_bit(target) { identical(self, old self) }
   claim every other in old @shortlist.candidates { @accounts_for(other) }
+  claim every kept in @shortlist.candidates { kept == key or (old self).is_keeping(kept) }
   claim if not (old self).has_bit(target) and (old @shortlist.candidates).size < @shortlist_size() {
     @is_keeping(key)
   }
@@ -132,6 +134,10 @@ pub fn Sketch.merge(edit self, other: Sketch) fails DifferentLayouts {
     every key in other.shortlist.candidates { @accounts_for(key) }
   }
 
+  claim every kept in @shortlist.candidates {
+    (old self).is_keeping(kept) or other.is_keeping(kept)
+  }
+
   if @layout != other.layout { fail DifferentLayouts {} }
   @bits.merge(other.bits)
   @shortlist.merge(@layout, @bits, other.shortlist)
@@ -143,6 +149,7 @@ pub fn Sketch.consider(edit self, key: [u8]) {
   claim identical(@bits, old @bits)
   claim if @shortlist_size() > 0 { @is_keeping(key) }
   claim every other in old @shortlist.candidates { @accounts_for(other) }
+  claim every kept in @shortlist.candidates { kept == key or (old self).is_keeping(kept) }
 
   @shortlist.admit(@layout, @bits, key)
 }
