@@ -94,7 +94,7 @@ internal fn Shortlist.merge(edit self, layout: Layout, bits: BitArray, other: Sh
 fn Shortlist.prune(edit self, layout: Layout, bits: BitArray) {
   require bits.size == layout.array_bits
   proved require @gate.fits(layout)
-  proved require @candidates.size >= @capacity
+  proved require @candidates.size >= @capacity > 0
 
   claim @gate.fits(layout) and @capacity == old @capacity and @candidates.size == @capacity
   claim every key in @candidates { (old @candidates).has(key) }
@@ -117,7 +117,7 @@ fn Shortlist.prune(edit self, layout: Layout, bits: BitArray) {
     if (old self).accounts_for(layout, bits, key) { @accounts_for(layout, bits, key) }
   } by {
     spec floor = breadth_of(layout, bits, key)
-    if @capacity > 0 and breadth(all[@capacity - 1].spread) < floor {
+    if breadth(all[@capacity - 1].spread) < floor {
       few_reach(all, @capacity - 1, floor)
       prove (old @candidates).has(key)
       prove @candidates.has(key)
@@ -126,7 +126,7 @@ fn Shortlist.prune(edit self, layout: Layout, bits: BitArray) {
     }
   }
 
-  if kept.get(@capacity - 1) is some(bar) { @gate = Gate.at(bar.spread, layout, bits.fill()) }
+  @gate = Gate.at(kept[@capacity - 1].spread, layout, bits.fill())
 }
 
 internal fn Shortlist.broadest(self, layout: Layout, bits: BitArray) -> List<Entry> {
