@@ -61,24 +61,28 @@ Each key has `tiers` tiers of `tier_bits` bits, scattered over the array. Half o
 | 32 | 0.2 | 15% | 18 |
 | 1024 | 0.2 | 2.4% | 90 |
 
-Noise alone gets about one key in 700 an estimate, of about the size in the last column. So if you ask about very many keys, expect some of those. If the array fills up, every key is saturated.
+Noise alone gets about one key in 700 an estimate, of about the size in the last column. So if you ask about very many keys, expect some of those. Beyond the table, estimates are rough and tend to be too high. At a fill of 0.99 they average about 1.4 times the truth, and at 0.998 one absent key in 200 gets an estimate, which can be in the millions. With `tier_bits` of 16, they average 1.7 times the truth at a fill of 0.9. If the array fills up, every key is saturated.
 
-A lucky narrow key can also get onto a shortlist that has room, with an estimate that's too high. With the default tiers and only keys of one partner, that happened in up to 1 sketch in 25 at a fill of 0.2 or more, 1 in 4 at 0.01, and 1 in 3 at 0.001. Once the array is so full that noise is likely to saturate a key, which is a fill of about 0.996 with those tiers, the shortlist is empty.
+A lucky narrow key can also get onto a shortlist that has room, with an estimate that's too high. With the default tiers and only keys of one partner, that happened in up to 1 sketch in 25 at a fill of 0.2 or more, 1 in 4 at 0.01, and 1 in 3 at 0.001. Smaller tiers are worse: with `tier_bits` of 32, it was about 1 in 10 from a fill of 0.2, and 2 in 3 at 0.001.
+
+Once the array is so full that noise is likely to saturate a key, which is a fill of about 0.996 with the default tiers, the shortlist is empty. If a key has only 32 bits or fewer in all, then just short of that point up to 1 sketch in 4 lists a narrow key first, as saturated.
+
+The shortlist allows for about as many keys as there are set bits. If you pass `consider` many more, it can list some that were never added: a million of them put 23 on the list of a sketch with 3,000 pairs.
 
 ## Memory and speed
-Memory is the array, and up to twice `shortlist_size` keys. With the default tiers, an estimate takes 10 to 30 µs on one core, and `broadest` makes up to twice `shortlist_size` of them.
+Memory is the array, and up to twice `shortlist_size` keys. With the default tiers, an estimate takes 10 to 50 µs on one core, and `broadest` makes up to twice `shortlist_size` of them. That time, and so most of the shortlist's cost, grows in proportion to `tiers * tier_bits`.
 
-What a pair costs depends on how many keys are close to making the shortlist. It's cheapest when a few keys stand out: 16 million pairs over 3 million such keys took 100 to 160 ns each, with a shortlist of 100. It's dearest when keys grow side by side, since they keep overtaking each other. slow/speed.stet times these streams in 2^26 bits. The times are in µs a pair, and vary this much from one run or machine to another:
+What a pair costs depends on how many keys are close to making the shortlist. It's cheapest when a few keys stand out: 16 million pairs over 3 million such keys took 100 to 400 ns each, with a shortlist of 100. It's dearest when keys grow side by side, since they keep overtaking each other. slow/speed.stet times these streams in 2^26 bits. The times are in µs a pair, and vary this much from one run or machine to another:
 
 | Stream | No shortlist | Of 100 | Of 1,000 | Of 10,000 |
 |-|-|-|-|-|
-| 20,000 keys of 200 partners, one key after another | up to 0.2 | 0.5 | 0.5 | up to 0.2 |
-| 2 million keys of one partner | up to 0.2 | 1 to 3 | 2 to 5 | 4 to 7 |
-| 20,000 keys of 200 partners, side by side | up to 0.2 | 1 to 8 | 3 to 17 | up to 0.2 |
-| 3,001 keys of 50 partners, side by side | up to 0.2 | 5 to 11 | 11 to 26 | up to 0.2 |
-| 30,001 keys of 50 partners, side by side | up to 0.2 | 2 to 3 | 3 to 7 | 10 to 19 |
+| 20,000 keys of 200 partners, one key after another | up to 0.3 | 0.5 to 0.7 | 0.5 to 0.8 | up to 0.3 |
+| 2 million keys of one partner | up to 0.3 | 1 to 4 | 2 to 7 | 4 to 17 |
+| 20,000 keys of 200 partners, side by side | up to 0.3 | 1 to 8 | 3 to 17 | up to 0.3 |
+| 3,001 keys of 50 partners, side by side | up to 0.3 | 5 to 18 | 11 to 47 | up to 0.3 |
+| 30,001 keys of 50 partners, side by side | up to 0.3 | 2 to 6 | 3 to 11 | 10 to 25 |
 
-A shortlist is nearly free while there are at most twice as many keys as it holds. At worst, pairs average three estimates each. The cost isn't even: now and then, one `add` estimates twice `shortlist_size` keys, which takes a third of a second with a shortlist of 10,000.
+A shortlist is nearly free while there are at most twice as many keys as it holds. At worst, pairs average three estimates each. The cost isn't even: now and then, one `add` estimates twice `shortlist_size` keys, which takes up to a second with a shortlist of 10,000.
 
 ## What's proved
 Of the bits and estimates:
@@ -91,8 +95,9 @@ Of the shortlist, which is drawn from the keys that the sketch is keeping:
 - It's never longer than its size, and has no key twice and none marked indistinguishable. Each entry has just what `estimate` gives for its key.
 - Saturated keys come first, then higher estimates before lower ones, and ties go in the order of the keys' bytes.
 - Each listed key is being kept and stands out from the noise. Any such key is listed, unless the list is full of keys that come before it. What counts as standing out is only tested.
+- At most twice `shortlist_size` keys are kept. A new sketch keeps none, and comes to keep a key only if it was the key given to `add` or `consider`, or the other sketch in a merge was keeping it.
 - A key is kept if it sets a new bit while fewer than `shortlist_size` keys are, or if it's passed to `consider` and the shortlist isn't off. Whether `add` notices a broad key after that is only tested.
-- `add`, `merge` and `consider` drop a kept key only if at least `shortlist_size` keys that are as broad remain. That includes the keys that the other sketch in a merge was keeping. Here breadth is the likeliest number of partners at that moment, even for a key that's lost in the noise.
+- `add`, `merge` and `consider` drop a kept key only if at least `shortlist_size` keys that are as broad remain. That includes the keys that the other sketch in a merge was keeping. Here breadth is the likeliest number of partners at that moment, even for a key that's lost in the noise. Working that number out is only tested.
 
 Of saving:
 - The parts of a sketch that are saved are always accepted back, and give the same layout, bits, shortlist size and kept keys. Turning those parts into bytes and back is only tested.
@@ -100,9 +105,9 @@ Of saving:
 ## What's only tested
 - That the hashes scatter keys and partners evenly, use all their bytes, and give the bits that they gave in the first release.
 - How close estimates and their standard errors are, and where a key becomes indistinguishable. These are compared with true counts at several levels of noise, including each row of the table of errors.
-- That a key that is clearly among the broadest gets onto the shortlist, in any order of arrival, after a merge, after a sketch is read back, and as the array fills. It's a matter of chance near the end of the list, where keys within a few standard errors of each other may change places.
+- That a key that is clearly among the broadest gets onto the shortlist, in any order of arrival, after a merge, after a sketch is read back, as the array fills, and in a quiet array where it leads by a single partner. It's a matter of chance near the end of the list, where keys within a few standard errors of each other may change places.
 - That noise seldom gets a key listed at a fill of 0.2 or more, and that the list is empty once noise can saturate keys.
-- That a saved sketch reads back, including one from the first release, and that a malformed one is refused. There's no checksum, so a flipped bit in the array isn't noticed.
+- That a saved sketch reads back, including one from the first release, and that a malformed one is refused. There's no checksum, so a flipped bit in the array, a key or the seed isn't noticed. One in the seed loses every key's count.
 - That the shortlist estimates few of the keys that it's offered. The times above are measured by hand.
 - The full size: test/scale.stet runs 3 million keys, one of them with a million partners, and test/broad_key.stet takes one key to 100 million.
 

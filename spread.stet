@@ -143,7 +143,8 @@ pub fn Sketch.merge(edit self, other: Sketch) fails DifferentLayouts {
   @shortlist.merge(@layout, @bits, other.shortlist)
 }
 
-// Lets a key compete for the shortlist on the partners that it already has.
+// Lets a key compete for the shortlist on the partners that it already has. If it's given far more
+// keys than the array has set bits, noise may get some listed that were never added.
 pub fn Sketch.consider(edit self, key: [u8]) {
   claim @layout == old @layout and @shortlist_size() == (old self).shortlist_size()
   claim identical(@bits, old @bits)
