@@ -38,7 +38,7 @@ Keys and partners are bytes, so pass text as it is, and a number as `u64(id).le_
 | `estimate(key)` | Returns `:about` with `partners` and a `standard_error`, `:saturated` if all the key's bits are set, or `:indistinguishable` if it's less than three standard deviations above the noise. |
 | `broadest()` | Returns the shortlist, broadest first, with fresh estimates. It asks for more evidence than `estimate` does, even of a saturated key, so that the luckiest of millions of narrow keys is less likely to be listed. |
 | `merge(other)` | Adds another sketch's pairs. It fails with `DifferentLayouts` unless the layouts are equal. |
-| `consider(key)` | Lets a key compete for the shortlist. The bits don't remember their keys, so after a merge this is the way to list one that neither sketch was keeping, unless it goes on gaining partners. |
+| `consider(key)` | Lets a key compete for the shortlist. The bits don't remember their keys, so after a merge this is the way to list one that neither sketch was keeping, unless it goes on gaining partners. If the merge left it saturated, it's the only way. |
 | `fill()`, `has_bit(at)` | Return the share of the array that's set, and one of its bits. |
 | `bytes.encode(sketch)`, `bytes.try_decode<Sketch>(b)` | Save a sketch and read it back. The bytes include the seed and the shortlist's keys. |
 
