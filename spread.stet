@@ -1,5 +1,6 @@
 // Estimates how many distinct partners each of millions of keys has, in one shared array of bits,
-// and keeps a shortlist of the keys that have the most.
+// and keeps a shortlist of the keys that have the most. A Sketch counts every pair that it has
+// ever seen, and a Window only the recent ones.
 
 pub module
 
@@ -13,6 +14,7 @@ import ./reading
 import ./reading { Reading }
 import ./shortlist
 import ./shortlist { Shortlist }
+import ./window
 
 pub type BitCount = bit_array.BitCount
 pub type TierBits = layout.TierBits
@@ -21,6 +23,10 @@ pub type Layout = layout.Layout
 pub type Spread = reading.Spread
 pub type Estimate = reading.Estimate
 pub type Entry = shortlist.Entry
+pub type PeriodLength = window.PeriodLength
+pub type PeriodCount = window.PeriodCount
+pub type Window = window.Window
+pub type NotLive = window.NotLive
 
 pub type Sketch { pub readonly layout: Layout, bits: BitArray, shortlist: Shortlist }
   claim @bits.size == @layout.array_bits and @shortlist.gate.fits(@layout)

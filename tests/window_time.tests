@@ -1,0 +1,71 @@
+// Which pairs a window counts, and for how long.
+import sim
+import spread { Layout, Window }
+import tasks
+import ./windows { give, listed, partners, plain_sketch, roomy, window_at }
+
+const tiny = Layout { array_bits: 100, tier_bits: 4, tiers: 3 }
+
+test "a window gives back its settings, and starts empty in its starting time's period" {
+  (start, period) = each((25, 2), (0, 0), (9, 0), (-1, -1), (-10, -1), (-11, -2))
+  window = window_at(start)
+  expect window.layout == roomy and window.shortlist_size() == 5
+  expect window.period_length == 10 and window.periods == 3
+  expect window.current_period == period
+  expect window.fill() == 0.0 and window.broadest().is_empty()
+}
+
+test "a pair counts only if its period is live, and never moves the window" {
+  (start, first, last) = each((25, 0, 29), (-1, -30, -1))
+  var window = window_at(start)
+  window.add("a", "first", first)
+  window.add("a", "last", last)
+  expect partners(window.estimate("a")) == 2
+  expect partners(window.estimate("a", span: 2)) == 1
+
+  before = copy window
+  expect window.add("a", "early", first - 1) fails :too_old
+  expect window.add("a", "late", last + 1) fails :in_future
+  expect window == before and window.current_period == window_at(start).current_period
+}
+
+test "each span answers as a plain sketch of its periods does" {
+  var window = window_at(10)
+  give(edit window, "a", 0, 1000, 0)
+  give(edit window, "a", 500, 1500, 10)
+
+  (span, sketch) = each((1, plain_sketch("a", 500, 1500)), (2, plain_sketch("a", 0, 1500)))
+  expect window.estimate("a", span) == sketch.estimate("a")
+  expect window.broadest(span) == sketch.broadest() and listed(window, span) == ["a"]
+  expect window.fill(span) == sketch.fill()
+  expect window.to_sketch(span) == sketch
+}
+
+test "a length or a number of periods that's out of range panics" {
+  sim.allow_panics(1)
+  (length, periods, is_valid) = each(
+    (1, 1, true),
+    (Int.max_value(), 256, true),
+    (0, 1, false),
+    (-1, 1, false),
+    (1, 0, false),
+    (1, 257, false),
+  )
+
+  made = tasks.isolated(() => Window.new(tiny, length, periods, 0).periods == periods) catch _ {
+    false
+  }
+
+  expect made == is_valid
+}
+
+test "a question about a span that the window doesn't have panics" {
+  sim.allow_panics(5)
+  window = Window.new(tiny, period_length: 10, periods: 3, start: 0)
+  span = each(-1, 0, 4)
+  expect tasks.isolated(() => window.estimate("a", span)) fails tasks.StopReport { .. }
+  expect tasks.isolated(() => window.broadest(span)) fails tasks.StopReport { .. }
+  expect tasks.isolated(() => window.fill(span)) fails tasks.StopReport { .. }
+  expect tasks.isolated(() => window.has_bit(0, span)) fails tasks.StopReport { .. }
+  expect tasks.isolated(() => window.to_sketch(span)) fails tasks.StopReport { .. }
+}

@@ -1,0 +1,28 @@
+// Windows and pairs for the tests. Partner n is the text "pn".
+import spread { Layout, Sketch, Spread, Window }
+
+pub const roomy = Layout { array_bits: 1 << 22 }
+
+pub fn window_at(start: Int) -> Window {
+  Window.new(roomy, period_length: 10, periods: 3, start, shortlist_size: 5)
+}
+
+// Gives a key the partners from `first` up to but not including `end`.
+pub fn give(edit window: Window, key: Str, first: Int, end: Int, time: Int) {
+  for n in first..end { window.add(key, "p{n}", time) }
+}
+
+pub fn plain_sketch(key: Str, first: Int, end: Int) -> Sketch {
+  var sketch = Sketch.new(roomy, shortlist_size: 5)
+  for n in first..end { sketch.add(key, "p{n}") }
+  sketch
+}
+
+pub fn partners(spread: Spread) -> Int? {
+  if spread is :about(estimate) { estimate.partners } else { none }
+}
+
+// Returns the keys on a span's shortlist, in order.
+pub fn listed(window: Window, span: Int? = none) -> List<Text> {
+  window.broadest(span).map(entry => entry.key.utf8_lossy())
+}

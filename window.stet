@@ -1,0 +1,114 @@
+// Counts only the recent past, by keeping a whole sketch for each span of the latest periods.
+//
+// A sketch for each period would take the same memory, but no shortlist would see a key that is
+// modest in every period and broad over all of them. Here each span has seen all of its own pairs
+// and no others, so its bits and its shortlist are those of an ordinary sketch.
+import ./layout { Layout }
+import ./reading { Spread }
+import ./shortlist { Entry }
+import ./spread { Sketch }
+
+pub type PeriodLength = Int where it >= 1
+pub type PeriodCount = Int where 1 <= it <= 256
+
+pub type Window {
+  pub readonly layout: Layout,
+  pub readonly period_length: PeriodLength,
+  pub readonly periods: PeriodCount,
+  pub readonly current_period: Int,
+
+  // The shortest span comes first. The one at index i has the pairs that are up to i periods old.
+  spans: List<Sketch>,
+}
+  claim @spans.size == @periods
+  claim every sketch in @spans {
+    sketch.layout == @layout and sketch.shortlist_size() == @spans[0].shortlist_size()
+  }
+
+// Why a pair wasn't counted.
+pub type NotLive = too_old | in_future
+
+NotLive is Shown {
+  fn text(self) -> Text {
+    match self {
+      :too_old => "the pair is too old for the window"
+      :in_future => "the pair is from a period that the window hasn't been moved to"
+    }
+  }
+}
+
+// Times are in any unit, so long as the period's length is in the same one.
+pub fn Window.new(
+  layout: Layout,
+  period_length: PeriodLength,
+  periods: PeriodCount,
+  start: Int,
+  shortlist_size: Size = 100,
+) -> Window {
+  Window {
+    layout,
+    period_length,
+    periods,
+    current_period: start.floor_div(period_length),
+    spans: List.filled_by(periods, _ => Sketch.new(layout, shortlist_size)),
+  }
+}
+
+// Records that a key was seen with a partner at a time. It never moves the window.
+pub fn Window.add(edit self, key: [u8], partner: [u8], time: Int) fails NotLive {
+  period = time.floor_div(@period_length)
+  if period > @current_period { fail :in_future }
+  age = @age_of(period) else fail :too_old
+  for at in age..@periods { @spans[at].add(key, partner) }
+}
+
+// Returns how many periods ago a period was, or none if it's no longer live.
+fn Window.age_of(self, period: Int) -> Size? {
+  require period <= @current_period
+
+  // The two may be at opposite ends of an Int's range.
+  age = i128(@current_period) - i128(period)
+  if age < @periods { Int(age) } else { none }
+}
+
+pub fn Window.shortlist_size(self) -> Size { @spans[0].shortlist_size() }
+
+// Each question is a sketch's, asked of the latest `span` periods, or by default of all of them.
+pub fn Window.estimate(self, key: [u8], span: Int? = none) -> Spread {
+  require @has_span(span)
+
+  @sketch_of(span).estimate(key)
+}
+
+pub fn Window.broadest(self, span: Int? = none) -> List<Entry> {
+  require @has_span(span)
+
+  @sketch_of(span).broadest()
+}
+
+pub fn Window.fill(self, span: Int? = none) -> F64 {
+  require @has_span(span)
+
+  @sketch_of(span).fill()
+}
+
+pub fn Window.has_bit(self, at: Size, span: Int? = none) -> Bool {
+  require @has_span(span), at < @layout.array_bits
+
+  @sketch_of(span).has_bit(at)
+}
+
+// Returns a copy of a span as an ordinary sketch, which never forgets.
+pub fn Window.to_sketch(self, span: Int? = none) -> Sketch {
+  require @has_span(span)
+
+  @sketch_of(span)
+}
+
+fn Window.has_span(self, span: Int?) -> Bool { 1 <= (span else @periods) <= @periods }
+
+fn Window.sketch_of(self, span: Int?) -> read Sketch {
+  require @has_span(span)
+
+  @spans[(span else @periods) - 1]
+}
