@@ -54,20 +54,35 @@ pub fn Window.new(
   }
 }
 
+// Makes a time's period the current one if it's later, and forgets the periods that stop being
+// live.
+pub fn Window.move_to(edit self, time: Int) { @move_to_period(time.floor_div(@period_length)) }
+
+// Each span becomes a longer one, since the new periods have no pairs yet. Those that would be
+// longer than the window are dropped, and empty ones take their place as the shortest.
+fn Window.move_to_period(edit self, period: Int) {
+  if period <= @current_period { return }
+  steps = @age_of(@current_period, period) else @periods
+  shortlist_size = @shortlist_size()
+  @spans.truncate(@periods - steps)
+  @spans.replace_range(0, 0, List.filled_by(steps, _ => Sketch.new(@layout, shortlist_size)))
+  @current_period = period
+}
+
 // Records that a key was seen with a partner at a time. It never moves the window.
 pub fn Window.add(edit self, key: [u8], partner: [u8], time: Int) fails NotLive {
   period = time.floor_div(@period_length)
   if period > @current_period { fail :in_future }
-  age = @age_of(period) else fail :too_old
+  age = @age_of(period, @current_period) else fail :too_old
   for at in age..@periods { @spans[at].add(key, partner) }
 }
 
-// Returns how many periods ago a period was, or none if it's no longer live.
-fn Window.age_of(self, period: Int) -> Size? {
-  require period <= @current_period
+// Returns how many periods old one period is during another, or none if it's no longer live then.
+fn Window.age_of(self, period: Int, during: Int) -> Size? {
+  require period <= during
 
   // The two may be at opposite ends of an Int's range.
-  age = i128(@current_period) - i128(period)
+  age = i128(during) - i128(period)
   if age < @periods { Int(age) } else { none }
 }
 

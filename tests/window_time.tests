@@ -1,7 +1,8 @@
 // Which pairs a window counts, and for how long.
 import sim
-import spread { Layout, Window }
+import spread { Layout, Sketch, Window }
 import tasks
+import ./streams { names }
 import ./windows { give, listed, partners, plain_sketch, roomy, window_at }
 
 const tiny = Layout { array_bits: 100, tier_bits: 4, tiers: 3 }
@@ -39,6 +40,80 @@ test "each span answers as a plain sketch of its periods does" {
   expect window.broadest(span) == sketch.broadest() and listed(window, span) == ["a"]
   expect window.fill(span) == sketch.fill()
   expect window.to_sketch(span) == sketch
+}
+
+test "a move forgets the periods that stop being live, and never goes back" {
+  var window = window_at(25), oldest = Sketch.new(roomy), rest = Sketch.new(roomy, 5)
+  window.add("a", "oldest", 0)
+  oldest.add("a", "oldest")
+  var bit = 0
+  while not oldest.has_bit(bit) { bit += 1 }
+  window.add("a", "newest", 29)
+  expect window.has_bit(bit)
+
+  window.move_to(30)
+  expect window.current_period == 3 and not window.has_bit(bit)
+  expect window.add("a", "too old", 9) fails :too_old
+  window.add("a", "late", 10)
+  for partner in ["newest", "late"] { rest.add("a", partner) }
+  expect window.to_sketch() == rest
+
+  before = copy window
+  window.move_to(each(5, 30, 39))
+  expect window == before
+}
+
+fn window_with_repeats() -> Window {
+  var window = window_at(0)
+  give(edit window, "a", 0, 1000, 0)
+  window.move_to(10)
+  give(edit window, "a", 500, 1500, 10)
+  window
+}
+
+test "a pair that's seen in several periods counts once, until the last of them expires" {
+  var window = window_with_repeats()
+  expect partners(window.estimate("a")) == 1517
+  expect partners(window.estimate("a", span: 1)) == 972
+
+  before = copy window
+  give(edit window, "a", 500, 1500, 0)
+  expect window == before
+
+  window.move_to(30)
+  expect partners(window.estimate("a")) == 972
+  expect window.estimate("a", span: 2) is :indistinguishable
+
+  window.move_to(40)
+  expect window.fill() == 0.0 and window.broadest().is_empty()
+  expect window == window_at(40)
+}
+
+test "a sketch that's taken out and its window don't affect each other" {
+  var window = window_with_repeats(), sketch = window.to_sketch(span: 1)
+  expect partners(sketch.estimate("a")) == 972 and names(sketch) == ["a"]
+
+  sketch.merge(plain_sketch("a", 0, 500))
+  expect partners(sketch.estimate("a")) == 1517
+  expect partners(window.estimate("a", span: 1)) == 972
+
+  window.move_to(40)
+  expect partners(sketch.estimate("a")) == 1517
+}
+
+test "a window works at both ends of time, and moves from one to the other" {
+  (lowest, highest) = (Int.min_value(), Int.max_value())
+  (period_length, periods) = each((1, 3), (1, 1), (10, 3), (highest, 3))
+  var window = Window.new(roomy, period_length, periods, start: lowest, shortlist_size: 5)
+  window.add("a", "first", lowest)
+  expect window.add("a", "last", highest) fails :in_future
+  expect partners(window.estimate("a")) == 1
+
+  window.move_to(highest)
+  expect window.fill() == 0.0
+  window.add("a", "last", highest)
+  expect window.add("a", "first", lowest) fails :too_old
+  expect partners(window.estimate("a")) == 1
 }
 
 test "a length or a number of periods that's out of range panics" {
