@@ -86,6 +86,11 @@ fn Window.age_of(self, period: Int, during: Int) -> Size? {
   if age < @periods { Int(age) } else { none }
 }
 
+// Lets a key compete for every span's shortlist, on the partners that it has in that span.
+pub fn Window.consider(edit self, key: [u8]) {
+  for edit sketch in @spans { sketch.consider(key) }
+}
+
 pub fn Window.shortlist_size(self) -> Size { @spans[0].shortlist_size() }
 
 // Each question is a sketch's, asked of the latest `span` periods, or by default of all of them.
