@@ -27,6 +27,7 @@ pub type PeriodLength = window.PeriodLength
 pub type PeriodCount = window.PeriodCount
 pub type Window = window.Window
 pub type NotLive = window.NotLive
+pub type DifferentWindows = window.DifferentWindows
 
 pub type Sketch { pub readonly layout: Layout, bits: BitArray, shortlist: Shortlist }
   claim @bits.size == @layout.array_bits and @shortlist.gate.fits(@layout)

@@ -37,6 +37,20 @@ NotLive is Shown {
   }
 }
 
+// Says which settings differ, in two windows that couldn't be merged.
+pub data DifferentWindows { layout: Bool, period_length: Bool, periods: Bool }
+
+DifferentWindows is Shown {
+  fn text(self) -> Text {
+    var settings = List<Text>()
+    if @layout { settings.push("layouts or seeds") }
+    if @period_length { settings.push("period lengths") }
+    if @periods { settings.push("numbers of periods") }
+    differences = settings.join(" and different ")
+    "the windows have different {differences}, so they can't be merged"
+  }
+}
+
 // Times are in any unit, so long as the period's length is in the same one.
 pub fn Window.new(
   layout: Layout,
@@ -84,6 +98,24 @@ fn Window.age_of(self, period: Int, during: Int) -> Size? {
   // The two may be at opposite ends of an Int's range.
   age = i128(during) - i128(period)
   if age < @periods { Int(age) } else { none }
+}
+
+// Moves to the other window's period if that's later, and adds its pairs that are then live. Each
+// span's shortlist keeps its size, and chooses among the keys that either window was keeping for
+// those periods.
+pub fn Window.merge(edit self, other: Window) fails DifferentWindows {
+  differs = DifferentWindows {
+    layout: @layout != other.layout,
+    period_length: @period_length != other.period_length,
+    periods: @periods != other.periods,
+  }
+
+  if differs.layout or differs.period_length or differs.periods { fail differs }
+  @move_to_period(other.current_period)
+  lag = @age_of(other.current_period, @current_period) else return
+  for at in lag..@periods {
+    @spans[at].merge(other.spans[at - lag]) catch _ { panic("every span has its window's layout") }
+  }
 }
 
 // Lets a key compete for every span's shortlist, on the partners that it has in that span.

@@ -26,3 +26,11 @@ pub fn partners(spread: Spread) -> Int? {
 pub fn listed(window: Window, span: Int? = none) -> List<Text> {
   window.broadest(span).map(entry => entry.key.utf8_lossy())
 }
+
+pub fn has_bits_of(window: Window, sketch: Sketch, span: Int? = none) -> Bool {
+  for at in 0..sketch.layout.array_bits {
+    if window.has_bit(at, span) != sketch.has_bit(at) { return false }
+  }
+
+  true
+}
