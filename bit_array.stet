@@ -67,6 +67,17 @@ pub fn BitArray.merge(edit self, other: BitArray) {
   @ones = @words.sum(word => word.count_ones())
 }
 
+// Whether every bit that's set in `other` is set here too.
+pub fn BitArray.covers(self, other: BitArray) -> Bool {
+  require other.size == @size
+
+  for index, word in other.words {
+    if (word & ~@words[index]) != 0 { return false }
+  }
+
+  true
+}
+
 // Returns the share of the bits that are set, from 0 to 1.
 pub fn BitArray.fill(self) -> F64 { F64(@ones) / F64(@size) }
 

@@ -26,6 +26,14 @@ test "a merge is a union" (first: List<Position>, second: List<Position>) {
   expect bits == array_of(first + second)
 }
 
+test "an array covers another if it has all its bits" (
+  first: List<Position>,
+  second: List<Position>,
+) {
+  expect array_of(first).covers(array_of(second)) == second.all(at => first.has(at))
+  expect array_of(first + second).covers(array_of(second))
+}
+
 test "the fill runs from 0 to 1, and leaves out the last word's spare bits" {
   var bits = BitArray.new(size)
   expect bits.fill() == 0.0

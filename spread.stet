@@ -173,6 +173,13 @@ pub fn Sketch.has_bit(self, at: Size) -> Bool {
 // partners a key needs to stand out.
 pub fn Sketch.fill(self) -> F64 { @bits.fill() }
 
+// Whether every bit that's set in `other` is set here too.
+internal fn Sketch.covers(self, other: Sketch) -> Bool {
+  require other.layout == @layout
+
+  @bits.covers(other.bits)
+}
+
 // What `bytes.encode` writes for a sketch, so that it can be kept, or merged on another machine.
 data SavedSketch {
   layout: Layout,

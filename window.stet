@@ -3,6 +3,7 @@
 // A sketch for each period would take the same memory, but no shortlist would see a key that is
 // modest in every period and broad over all of them. Here each span has seen all of its own pairs
 // and no others, so its bits and its shortlist are those of an ordinary sketch.
+import bytes { Bytes }
 import ./layout { Layout }
 import ./reading { Spread }
 import ./shortlist { Entry }
@@ -163,4 +164,44 @@ fn Window.sketch_of(self, span: Int?) -> read Sketch {
   require @has_span(span)
 
   @spans[(span else @periods) - 1]
+}
+
+// What `bytes.encode` writes for a window. The spans give its other settings.
+data SavedWindow { period_length: PeriodLength, current_period: Int, spans: List<Sketch> }
+
+pub Window is Bytes
+
+pub Window is StandIn {
+  fn stand_in(self) -> SavedWindow {
+    SavedWindow { period_length: @period_length, current_period: @current_period, spans: @spans }
+  }
+
+  rejection =
+    "must have from 1 to 256 spans that agree with each other, and a period that has times"
+
+  fn from_stand_in(take saved: SavedWindow) -> Window? {
+    SavedWindow { period_length, current_period, spans } = take saved
+    periods = try PeriodCount.of(spans.size)
+    if not has_times(current_period, period_length) or not agree(spans) { return none }
+    layout = spans[0].layout
+    Window { layout, period_length, periods, current_period, spans }
+  }
+}
+
+// Whether any time falls in a period. A window that was past the last time could never be moved.
+fn has_times(period: Int, length: PeriodLength) -> Bool {
+  Int.min_value().floor_div(length) <= period <= Int.max_value().floor_div(length)
+}
+
+// Whether the spans have the same settings, and each has all the bits of the one before.
+fn agree(spans: [Sketch]) -> Bool {
+  for at in 1..spans.size {
+    if spans[at].layout != spans[0].layout
+        or spans[at].shortlist_size() != spans[0].shortlist_size()
+        or not spans[at].covers(spans[at - 1]) {
+      return false
+    }
+  }
+
+  true
 }

@@ -1,6 +1,6 @@
 // A key that is clearly among a span's broadest has to be on that span's shortlist.
 import spread { Layout, Window }
-import ./windows { give, listed, partners, roomy, window_at }
+import ./windows { give, listed, partners, read_back, roomy, window_at }
 
 fn numbered(name: Str, count: Int) -> List<Text> { List.filled_by(count, n => "{name} {n}") }
 
@@ -37,6 +37,7 @@ test "keys that were hidden behind leaders are listed once those expire, with no
   expect listed(window).size == 5 and listed(window).all(key => key.starts_with("leader"))
   expect listed(window, span: 1).sorted() == numbered("hidden", 5)
 
+  if each(false, true) { window = read_back(window) }
   window.move_to(30)
   expect listed(window).sorted() == numbered("hidden", 5)
 }

@@ -1,4 +1,5 @@
 // Windows and pairs for the tests. Partner n is the text "pn".
+import bytes
 import spread { Layout, Sketch, Spread, Window }
 
 pub const roomy = Layout { array_bits: 1 << 22 }
@@ -33,4 +34,8 @@ pub fn has_bits_of(window: Window, sketch: Sketch, span: Int? = none) -> Bool {
   }
 
   true
+}
+
+pub fn read_back(window: Window) -> Window {
+  bytes.try_decode<Window>(bytes.encode(window)) else panic("a saved window was refused")
 }
