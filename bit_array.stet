@@ -71,8 +71,16 @@ pub fn BitArray.merge(edit self, other: BitArray) {
 pub fn BitArray.covers(self, other: BitArray) -> Bool {
   require other.size == @size
 
+  claim result == every at in 0..@size {
+    if other.has(at) { @has(at) }
+  }
+
   for index, word in other.words {
-    if (word & ~@words[index]) != 0 { return false }
+    if (word & ~@words[index]) != 0 {
+      spec lacking = 64 * index + (word & ~@words[index]).trailing_zeros()
+      prove lacking < @size and other.has(lacking) and not @has(lacking)
+      return false
+    }
   }
 
   true

@@ -177,7 +177,15 @@ pub fn Sketch.fill(self) -> F64 { @bits.fill() }
 internal fn Sketch.covers(self, other: Sketch) -> Bool {
   require other.layout == @layout
 
+  claim result == @has_bits_of(other)
+
   @bits.covers(other.bits)
+}
+
+pub spec fn Sketch.has_bits_of(self, other: Sketch) -> Bool {
+  other.layout == @layout and every at in 0..@layout.array_bits {
+    if other.has_bit(at) { @has_bit(at) }
+  }
 }
 
 // What `bytes.encode` writes for a sketch, so that it can be kept, or merged on another machine.

@@ -26,6 +26,9 @@ pub type Window {
     sketch.layout == @layout and sketch.shortlist_size() == @spans[0].shortlist_size()
   }
 
+  claim every longer in 1..@periods { @spans[longer].has_bits_of(@spans[longer - 1]) }
+  claim has_times(@current_period, @period_length)
+
 // Why a pair wasn't counted.
 pub type NotLive = too_old | in_future
 
@@ -60,6 +63,13 @@ pub fn Window.new(
   start: Int,
   shortlist_size: Size = 100,
 ) -> Window {
+  claim result.layout == layout and result.shortlist_size() == shortlist_size
+  claim result.period_length == period_length and result.periods == periods
+  claim result.current_period == result.period_of(start)
+  claim every span in 1..=periods {
+    every at in 0..layout.array_bits { not result.has_bit(at, span) }
+  }
+
   Window {
     layout,
     period_length,
@@ -71,11 +81,19 @@ pub fn Window.new(
 
 // Makes a time's period the current one if it's later, and forgets the periods that stop being
 // live.
-pub fn Window.move_to(edit self, time: Int) { @move_to_period(time.floor_div(@period_length)) }
+pub fn Window.move_to(edit self, time: Int) {
+  claim @is_moved_from(old self, (old self).period_of(time))
+
+  @move_to_period(time.floor_div(@period_length))
+}
 
 // Each span becomes a longer one, since the new periods have no pairs yet. Those that would be
 // longer than the window are dropped, and empty ones take their place as the shortest.
 fn Window.move_to_period(edit self, period: Int) {
+  proved require has_times(period, @period_length)
+
+  claim @is_moved_from(old self, period)
+
   if period <= @current_period { return }
   steps = @age_of(@current_period, period) else @periods
   shortlist_size = @shortlist_size()
@@ -86,10 +104,27 @@ fn Window.move_to_period(edit self, period: Int) {
 
 // Records that a key was seen with a partner at a time. It never moves the window.
 pub fn Window.add(edit self, key: [u8], partner: [u8], time: Int) fails NotLive {
+  spec age = old @current_period - (old self).period_of(time)
+  spec target = (old @layout).position_of(key, partner)
+
+  claim if age < 0 { fails :in_future } else if age >= @periods { fails :too_old } else { succeeds }
+  claim if fails { identical(self, old self) }
+  claim @has_settings_of(old self) and @current_period == old @current_period
+  claim every span in 1..=@periods {
+    every at in 0..@layout.array_bits {
+      @has_bit(at, span) == ((old self).has_bit(at, span) or (at == target and 0 <= age < span))
+    }
+  }
+
+  // A pair leaves nothing in a span that it isn't in, not even its key.
+  claim every span in 1..=@periods {
+    if span <= age { identical(@to_sketch(span), (old self).to_sketch(span)) }
+  }
+
   period = time.floor_div(@period_length)
   if period > @current_period { fail :in_future }
-  age = @age_of(period, @current_period) else fail :too_old
-  for at in age..@periods { @spans[at].add(key, partner) }
+  first = @age_of(period, @current_period) else fail :too_old
+  for at in first..@periods { @spans[at].add(key, partner) }
 }
 
 // Returns how many periods old one period is during another, or none if it's no longer live then.
@@ -105,6 +140,27 @@ fn Window.age_of(self, period: Int, during: Int) -> Size? {
 // span's shortlist keeps its size, and chooses among the keys that either window was keeping for
 // those periods.
 pub fn Window.merge(edit self, other: Window) fails DifferentWindows {
+  spec later = max(old @current_period, other.current_period)
+  spec own_lag = later - old @current_period
+  spec other_lag = later - other.current_period
+
+  claim succeeds
+    == (@layout == other.layout
+      and @period_length == other.period_length
+      and @periods == other.periods)
+  claim if fails { identical(self, old self) }
+  claim @has_settings_of(old self)
+  claim if succeeds { @current_period == later }
+  claim if succeeds {
+    every span in 1..=@periods {
+      every at in 0..@layout.array_bits {
+        @has_bit(at, span)
+          == ((span > own_lag and (old self).has_bit(at, span - own_lag))
+            or (span > other_lag and other.has_bit(at, span - other_lag)))
+      }
+    }
+  }
+
   differs = DifferentWindows {
     layout: @layout != other.layout,
     period_length: @period_length != other.period_length,
@@ -114,13 +170,32 @@ pub fn Window.merge(edit self, other: Window) fails DifferentWindows {
   if differs.layout or differs.period_length or differs.periods { fail differs }
   @move_to_period(other.current_period)
   lag = @age_of(other.current_period, @current_period) else return
+  spec moved = @spans
   for at in lag..@periods {
+    invariant @spans.size == @periods
+    invariant every index in 0..@periods {
+      if lag <= index < at {
+        is_union(@spans[index], moved[index], other.spans[index - lag])
+      } else {
+        identical(@spans[index], moved[index])
+      }
+    }
+
     @spans[at].merge(other.spans[at - lag]) catch _ { panic("every span has its window's layout") }
   }
 }
 
 // Lets a key compete for every span's shortlist, on the partners that it has in that span.
 pub fn Window.consider(edit self, key: [u8]) {
+  claim @has_settings_of(old self) and @current_period == old @current_period
+  claim every span in 1..=@periods {
+    every at in 0..@layout.array_bits { @has_bit(at, span) == (old self).has_bit(at, span) }
+  }
+
+  claim if @shortlist_size() > 0 {
+    every span in 1..=@periods { @to_sketch(span).is_keeping(key) }
+  }
+
   for edit sketch in @spans { sketch.consider(key) }
 }
 
@@ -130,17 +205,24 @@ pub fn Window.shortlist_size(self) -> Size { @spans[0].shortlist_size() }
 pub fn Window.estimate(self, key: [u8], span: Int? = none) -> Spread {
   require @has_span(span)
 
+  claim identical(result, @to_sketch(span).estimate(key))
+
   @sketch_of(span).estimate(key)
 }
 
 pub fn Window.broadest(self, span: Int? = none) -> List<Entry> {
   require @has_span(span)
 
+  claim result.size <= @shortlist_size()
+  claim identical(result, @to_sketch(span).broadest())
+
   @sketch_of(span).broadest()
 }
 
 pub fn Window.fill(self, span: Int? = none) -> F64 {
   require @has_span(span)
+
+  claim identical(result, @to_sketch(span).fill())
 
   @sketch_of(span).fill()
 }
@@ -155,6 +237,9 @@ pub fn Window.has_bit(self, at: Size, span: Int? = none) -> Bool {
 pub fn Window.to_sketch(self, span: Int? = none) -> Sketch {
   require @has_span(span)
 
+  claim result.layout == @layout and result.shortlist_size() == @shortlist_size()
+  claim every at in 0..@layout.array_bits { result.has_bit(at) == @has_bit(at, span else @periods) }
+
   @sketch_of(span)
 }
 
@@ -166,8 +251,51 @@ fn Window.sketch_of(self, span: Int?) -> read Sketch {
   @spans[(span else @periods) - 1]
 }
 
+// The period that a time falls in.
+pub spec fn Window.period_of(self, time: Int) -> Int {
+  claim result * @period_length <= time < (result + 1) * @period_length
+
+  time.floor_div(@period_length)
+}
+
+pub spec fn Window.has_settings_of(self, other: Window) -> Bool {
+  @layout == other.layout
+    and @period_length == other.period_length
+    and @periods == other.periods
+    and @shortlist_size() == other.shortlist_size()
+}
+
+// Whether this is another window after a move to a period. A span that goes on is just what it
+// was, shortlist and all, and a new one holds nothing.
+pub spec fn Window.is_moved_from(self, before: Window, period: Int) -> Bool {
+  steps = period - before.current_period
+  if steps <= 0 { return identical(self, before) }
+  @has_settings_of(before) and @current_period == period and every at in 0..@periods {
+    if at >= steps { identical(@spans[at], before.spans[at - steps]) } else { is_blank(@spans[at]) }
+  }
+}
+
+spec fn is_union(sketch: Sketch, first: Sketch, second: Sketch) -> Bool {
+  sketch.layout == first.layout
+    and sketch.layout == second.layout
+    and sketch.shortlist_size() == first.shortlist_size()
+    and every at in 0..sketch.layout.array_bits {
+      sketch.has_bit(at) == (first.has_bit(at) or second.has_bit(at))
+    }
+}
+
+spec fn is_blank(sketch: Sketch) -> Bool {
+  (every at in 0..sketch.layout.array_bits { not sketch.has_bit(at) })
+    and every key: List<u8> { not sketch.is_keeping(key) }
+}
+
 // What `bytes.encode` writes for a window. The spans give its other settings.
 data SavedWindow { period_length: PeriodLength, current_period: Int, spans: List<Sketch> }
+
+// What's saved is enough to rebuild the window, and is never refused.
+pub proof fn saving_loses_nothing(window: Window) {
+  claim Window.from_stand_in(window.stand_in()) is some(restored) and identical(restored, window)
+}
 
 pub Window is Bytes
 
