@@ -1,6 +1,6 @@
 // The laws that span several calls. This file is only here for its proofs, and users can't import
 // it.
-import ./spread { Layout, Sketch }
+import ./spread { Layout, PeriodCount, PeriodLength, Sketch, Window }
 
 pub data Pair { key: List<u8>, partner: List<u8> }
 
@@ -49,4 +49,126 @@ fn add_all(edit sketch: Sketch, pairs: [Pair]) {
 
 spec fn lands_on(layout: Layout, pairs: [Pair], at: Int) -> Bool {
   any pair in pairs { layout.position_of(pair.key, pair.partner) == at }
+}
+
+// A pair that a window counted, and the period that it came with.
+pub data Counted { pair: Pair, period: Int }
+
+// Whether each span has the bits of the counted pairs of its periods, and no others. The laws below
+// say that this holds of a new window, and that every call keeps it so. Saving keeps every bit, by
+// `saving_loses_nothing` in window.stet and in spread.stet.
+pub spec fn has_just(window: Window, history: [Counted]) -> Bool {
+  (every counted in history { counted.period <= window.current_period })
+    and every span in 1..=window.periods {
+      every at in 0..window.layout.array_bits { matches_at(window, history, span, at) }
+    }
+}
+
+spec fn matches_at(window: Window, history: [Counted], span: Int, at: Int) -> Bool {
+  if 1 <= span <= window.periods and 0 <= at < window.layout.array_bits {
+    window.has_bit(at, span)
+      == lands_after(window.layout, history, window.current_period - span, at)
+  } else {
+    true
+  }
+}
+
+spec fn lands_after(layout: Layout, history: [Counted], period: Int, at: Int) -> Bool {
+  any counted in history {
+    counted.period > period and layout.position_of(counted.pair.key, counted.pair.partner) == at
+  }
+}
+
+pub fn new_window_has_nothing(
+  layout: Layout,
+  length: PeriodLength,
+  periods: PeriodCount,
+  start: Int,
+  shortlist_size: Size,
+) -> Window {
+  claim has_just(result, [])
+
+  Window.new(layout, length, periods, start, shortlist_size)
+}
+
+pub fn adding_counts_one_pair(edit window: Window, history: [Counted], pair: Pair, time: Int) {
+  proved require has_just(window, history)
+
+  claim if fails { has_just(window, history) }
+  claim if succeeds {
+    has_just(window, history + [Counted { pair, period: time.floor_div(window.period_length) }])
+  }
+
+  window.add(pair.key, pair.partner, time)
+}
+
+pub fn moving_forgets_only_expired_pairs(edit window: Window, history: [Counted], time: Int) {
+  proved require has_just(window, history)
+
+  claim has_just(window, history)
+
+  spec before = window
+  window.move_to(time)
+  prove every span in 1..=window.periods {
+    every at in 0..window.layout.array_bits { matches_at(window, history, span, at) }
+  } by {
+    prove matches_at(before, history, span - (window.current_period - before.current_period), at)
+  }
+}
+
+pub fn merging_joins_histories(
+  edit window: Window,
+  history: [Counted],
+  other: Window,
+  others: [Counted],
+) {
+  proved require has_just(window, history) and has_just(other, others)
+
+  claim if fails { has_just(window, history) }
+  claim if succeeds { has_just(window, history + others) }
+
+  spec before = window
+  window.merge(other)
+  prove every span in 1..=window.periods {
+    every at in 0..window.layout.array_bits { matches_at(window, history + others, span, at) }
+  } by {
+    spec expired = window.current_period - span
+    prove matches_at(before, history, before.current_period - expired, at)
+    prove matches_at(other, others, other.current_period - expired, at)
+    prove lands_after(window.layout, history + others, expired, at)
+      == (lands_after(window.layout, history, expired, at)
+        or lands_after(window.layout, others, expired, at))
+  }
+}
+
+pub fn considering_counts_nothing(edit window: Window, history: [Counted], key: [u8]) {
+  proved require has_just(window, history)
+
+  claim has_just(window, history)
+
+  window.consider(key)
+}
+
+// So a span has the bits of a new sketch that's given only the counted pairs of its periods.
+pub fn span_equals_new_sketch(window: Window, history: [Counted], span: PeriodCount) -> Sketch {
+  proved require has_just(window, history) and span <= window.periods
+
+  claim result.layout == window.layout
+  claim every at in 0..window.layout.array_bits { result.has_bit(at) == window.has_bit(at, span) }
+
+  var sketch = Sketch.new(window.layout)
+  for done, counted in history {
+    invariant sketch.layout == window.layout
+    invariant every at in 0..window.layout.array_bits {
+      sketch.has_bit(at)
+        == lands_after(window.layout, history[..done], window.current_period - span, at)
+    }
+
+    if i128(window.current_period) - i128(counted.period) < span {
+      sketch.add(counted.pair.key, counted.pair.partner)
+    }
+  }
+
+  prove every at in 0..window.layout.array_bits { matches_at(window, history, span, at) }
+  sketch
 }
