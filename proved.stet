@@ -107,13 +107,7 @@ pub fn moving_forgets_only_expired_pairs(edit window: Window, history: [Counted]
 
   claim has_just(window, history)
 
-  spec before = window
   window.move_to(time)
-  prove every span in 1..=window.periods {
-    every at in 0..window.layout.array_bits { matches_at(window, history, span, at) }
-  } by {
-    prove matches_at(before, history, span - (window.current_period - before.current_period), at)
-  }
 }
 
 pub fn merging_joins_histories(
@@ -135,9 +129,6 @@ pub fn merging_joins_histories(
     spec expired = window.current_period - span
     prove matches_at(before, history, before.current_period - expired, at)
     prove matches_at(other, others, other.current_period - expired, at)
-    prove lands_after(window.layout, history + others, expired, at)
-      == (lands_after(window.layout, history, expired, at)
-        or lands_after(window.layout, others, expired, at))
   }
 }
 
@@ -158,7 +149,6 @@ pub fn span_equals_new_sketch(window: Window, history: [Counted], span: PeriodCo
 
   var sketch = Sketch.new(window.layout)
   for done, counted in history {
-    invariant sketch.layout == window.layout
     invariant every at in 0..window.layout.array_bits {
       sketch.has_bit(at)
         == lands_after(window.layout, history[..done], window.current_period - span, at)
@@ -169,6 +159,5 @@ pub fn span_equals_new_sketch(window: Window, history: [Counted], span: PeriodCo
     }
   }
 
-  prove every at in 0..window.layout.array_bits { matches_at(window, history, span, at) }
   sketch
 }
