@@ -1,0 +1,108 @@
+// Prints README.md's costs for a window of 24 periods, beside those of sketches that are given the
+// same pairs. Time it with `stet build`, since `stet run` doesn't optimize. It takes a few minutes.
+import bytes
+import spread { Layout, Sketch, Window }
+
+const layout = Layout { array_bits: 1 << 24 }
+const periods = 24
+
+// These are the pairs of one period. Keys that return get new partners in each period.
+data Stream { keys: Int, partners: Int, is_side_by_side: Bool, keys_return: Bool }
+
+const streams: List<Stream> = [
+  Stream { keys: 100, partners: 200, is_side_by_side: false, keys_return: false },
+  Stream { keys: 5000, partners: 1, is_side_by_side: false, keys_return: false },
+  Stream { keys: 1001, partners: 4, is_side_by_side: true, keys_return: true },
+]
+
+fn Stream.pair(self, period: Int, n: Int) -> ([u8; 8], [u8; 8]) {
+  (key, partner) = if @is_side_by_side {
+    (n % @keys, n / @keys)
+  } else {
+    (n / @partners, n % @partners)
+  }
+
+  first_key = if @keys_return { 0 } else { period * @keys }
+  (u64(first_key + key).le_bytes(), u64(period * @partners + partner).le_bytes())
+}
+
+fn micros_each(start: MonotonicTime, count: Int) -> Text {
+  "{((Clock.monotonic() - start).float_seconds() * 1e6 / F64(count)).to_fixed(2)} µs"
+}
+
+fn time_pairs(stream: Stream, shortlist_size: Size) -> Window {
+  pairs = stream.keys * stream.partners
+  var window = Window.new(layout, period_length: 1, periods, start: 0, shortlist_size)
+  start = Clock.monotonic()
+  for period in 0..periods {
+    window.move_to(period)
+    for n in 0..pairs {
+      (key, partner) = stream.pair(period, n)
+      window.add(key, partner, period)
+    }
+  }
+
+  in_window = micros_each(start, periods * pairs)
+  Console.print("{stream}, shortlist of {shortlist_size}: {in_window} a pair")
+  time_sketch(stream, shortlist_size, is_renewed: false)
+  time_sketch(stream, shortlist_size, is_renewed: true)
+  window
+}
+
+fn time_sketch(stream: Stream, shortlist_size: Size, is_renewed: Bool) {
+  pairs = stream.keys * stream.partners
+  var sketch = Sketch.new(layout, shortlist_size)
+  start = Clock.monotonic()
+  for period in 0..periods {
+    if is_renewed { sketch = Sketch.new(layout, shortlist_size) }
+    for n in 0..pairs {
+      (key, partner) = stream.pair(period, n)
+      sketch.add(key, partner)
+    }
+  }
+
+  name = if is_renewed { "a new sketch for each period" } else { "one sketch" }
+  Console.print("  {name}: {micros_each(start, periods * pairs)} a pair")
+  _ = Stdout.flush()
+}
+
+// Prints how long a call took, and starts timing the next.
+fn lap(edit start: MonotonicTime, call: Str) {
+  Console.print("  {call}: {Clock.monotonic() - start}")
+  _ = Stdout.flush()
+  start = Clock.monotonic()
+}
+
+fn time_other_calls(take window: Window) {
+  key = u64(7).le_bytes()
+  var start = Clock.monotonic()
+  var sketch = window.to_sketch()
+  sketch.add(key, "a pair that only the copy gets")
+  lap(edit start, "to_sketch")
+  lap(edit start, "estimate, {window.estimate(key)}")
+  lap(edit start, "broadest, {window.broadest().size} keys")
+  lap(edit start, "a sketch's broadest, {sketch.broadest().size} keys")
+  saved = bytes.encode(window)
+  lap(edit start, "encode, {saved.size.with_commas()} bytes")
+  var restored = bytes.try_decode<Window>(saved) else panic("a saved window was refused")
+  lap(edit start, "decode")
+
+  restored.move_to(periods)
+  lap(edit start, "move by one period, leaving a fill of {restored.fill()}")
+
+  // This one keeps other keys, which is what makes a merge slow.
+  var other = Window.new(layout, period_length: 1, periods, start: periods - 1)
+  for n in 0..200 { other.add("other {n}", "partner", periods - 1) }
+  start = Clock.monotonic()
+  window.merge(other)
+  lap(edit start, "merge")
+  window.move_to(Int.max_value())
+  lap(edit start, "move to the end of time, leaving a fill of {window.fill()}")
+}
+
+fn main() {
+  for stream in streams {
+    _ = time_pairs(stream, 0)
+    time_other_calls(time_pairs(stream, 100))
+  }
+}
