@@ -1,5 +1,5 @@
 # spread
-Estimates how many distinct partners each of millions of keys has, in one shared array of bits, and keeps a shortlist of the keys that have the most. A song that a million people played stands out from one that a single person played a million times.
+Estimates how many distinct partners each of millions of keys has, in one shared array of bits, and keeps a shortlist of the keys that have the most. A song that a million people played stands out from one that a single person played a million times. A `Sketch` counts every pair that it has ever seen, and a `Window` [counts only the recent past](#counting-only-the-recent-past).
 
 Add it to your project with `stet add PATH/TO/THIS/FOLDER acme/spread`, and then:
 
@@ -84,6 +84,78 @@ What a pair costs depends on how many keys are close to making the shortlist. It
 
 A shortlist is nearly free while there are at most twice as many keys as it holds. At worst, pairs average three estimates each. The cost isn't even: now and then, one `add` estimates twice `shortlist_size` keys, which takes up to a second with a shortlist of 10,000.
 
+## Counting only the recent past
+A window divides time into periods, and counts the pairs of the latest few. A *span* is the latest so many of those periods, and each span answers as a sketch of just its own pairs would. So a key that's modest in every hour is still listed for the day, and one that was hidden behind leaders is listed as soon as they expire.
+
+```stet
+import acme/spread { Layout, Window }
+
+const hour = 3600
+
+fn main() {
+  layout = Layout { array_bits: 1 << 22 }  // 512 KB for each of the 24 periods
+  var day = Window.new(layout, period_length: hour, periods: 24, start: 0, shortlist_size: 1)
+  for hours in 0..48 {
+    now = hours * hour
+    day.move_to(now)  // Move by your own clock, and not by a pair's timestamp.
+    for n in 0..400 { day.add("burst {hours}", "host {n}", now) }
+    for n in 0..100 { day.add("scanner", "host {hours}.{n}", now) }
+  }
+
+  for entry in day.broadest() {
+    Console.print("day: {entry.key.utf8_lossy()}, {entry.spread}")
+  }
+
+  for entry in day.broadest(span: 1) {
+    Console.print("hour: {entry.key.utf8_lossy()}, {entry.spread}")
+  }
+
+  day.add("scanner", "host 0", 5 * hour) catch reason { Console.print("{reason}") }
+}
+```
+```text
+day: scanner, about 2,397 ± 85
+hour: burst 47, about 413 ± 11
+the pair is too old for the window
+```
+
+A time is any Int, in your own unit. Its period is the time divided by `period_length`, rounded down. The current period and those just before it, `periods` in all, are *live*. The current one may have only just begun, so 24 hourly periods reach back between 23 and 24 hours.
+
+| Call | What it does |
+|-|-|
+| `Window.new(layout, period_length, periods, start, shortlist_size = 100)` | Makes an empty window, whose current period is that of the time `start`. The length is 1 or more, and there are 1 to 256 periods. |
+| `layout`, `period_length`, `periods`, `shortlist_size()`, `current_period` | Give back the settings, and the current period. |
+| `move_to(time)` | Makes that time's period the current one if it's later, and forgets the periods that stop being live. |
+| `add(key, partner, time)` | Counts a pair in its period, however late it arrives. If that isn't live, it changes nothing and fails with a `NotLive`, which is `:too_old` or `:in_future`. It never moves the window. A pair that's seen in several periods counts once, until the last of them expires. |
+| `estimate(key, span)`, `broadest(span)`, `fill(span)`, `has_bit(at, span)` | Answer as a sketch does. The span is from 1 to `periods`, and is all of them if you leave it out. |
+| `to_sketch(span)` | Returns a span as an ordinary sketch, which is independent of the window. |
+| `merge(other)` | Moves to the other window's period if that's later, and adds its pairs that are then live. The shortlist keeps its size. It fails with `DifferentWindows`, which says what differs, unless the layouts, period lengths and numbers of periods are equal. |
+| `consider(key)` | Lets a key compete in every span. |
+| `bytes.encode(window)`, `bytes.try_decode<Window>(b)` | Save a window and read it back. One whose spans contradict each other is refused. |
+
+Choose `array_bits` for the pairs of the whole window. A sketch's limits apply to each span, judged by that span's bits alone: the noise thresholds are the same, an overfull span lists nothing, a key that you put forward may be listed by luck, and saved bytes have no checksum. In a merge, each span chooses among the keys that either window was keeping for those periods, so any other key may need `consider`.
+
+### What a window costs
+A window holds one sketch for each span, so it takes `periods` times a sketch's memory, and a pair of the current period is added to all of them. slow/window_speed.stet times 24 periods of 2^24 bits, which take 50 MB in memory and the same when saved. These are µs a pair:
+
+| Pairs in each period | Window, no shortlist | Window, shortlist of 100 | One sketch, no shortlist | One sketch, shortlist of 100 |
+|-|-|-|-|-|
+| 100 new keys of 200 partners, one key after another | 5 to 6 | about 50 | 0.1 | about 1 |
+| 5,000 new keys of one partner | 6 to 7 | 630 to 720 | 0.1 to 0.2 | about 6 |
+| 4 more partners for the same 1,001 keys, side by side | about 6 | 1,200 to 1,400 | 0.1 | 15 to 18 |
+
+That's 2 to 5 times as long as adding the pair to that one sketch 24 times. The window has 24 arrays to keep in the processor's cache, and its short spans are quiet, which is when a shortlist costs most. As with a sketch, it's cheapest when a few keys stand out. slow/day.stet has 300 passing keys and ten slow scanners in each hour, and a shortlist of 10, and its 2.9 million pairs took about 11 µs each.
+
+| Other calls, with a shortlist of 100 | Time |
+|-|-|
+| `estimate` | 0.1 to 0.2 ms, from a cold cache |
+| `broadest` | 3 to 10 ms, the same as a sketch's |
+| `to_sketch` | under 1 ms |
+| `move_to`, by one period | up to 0.5 ms |
+| `move_to`, past every live period, however far | 3 to 6 ms |
+| `merge` | 0.3 to 0.4 s |
+| Saving, or reading back | about 0.1 s |
+
 ## What's proved
 Of the bits and estimates:
 - Adding a pair sets its one bit and no other. Adding it again changes nothing, whatever was added in between.
@@ -102,6 +174,15 @@ Of the shortlist, which is drawn from the keys that the sketch is keeping:
 Of saving:
 - The parts of a sketch that are saved are always accepted back, and give the same layout, bits, shortlist size and kept keys. Turning those parts into bytes and back is only tested.
 
+Of a window:
+- After any adds, moves, merges and saves, each span has exactly the bits of a new sketch that's given only the counted pairs of its periods. A sketch that's taken out has those bits too. Turning the saved parts into bytes and back is only tested.
+- `add` counts a pair exactly when its period is live. Otherwise it changes nothing, and says rightly whether the pair was too old or in the future. It never moves the window.
+- A move goes to the later of the two periods, and changes nothing if that's the current one. Each span that goes on keeps its shortlist, and a span of only new periods keeps no key.
+- A merge fails exactly when the layouts, period lengths or numbers of periods differ, and then changes nothing. Otherwise it ends at the later period. No call changes a window's settings, including its shortlist size.
+- A span's estimates, shortlist and fill are those of the sketch that `to_sketch` gives, so what's proved above of `estimate` and `broadest` holds for them. In particular, the list is never longer than its size.
+- A key that's passed to `consider` is kept in every span, unless the shortlist is off.
+- The parts of a window that are saved are always accepted back. No window, even one that's read from damaged bytes, has a bit in one span that a longer span lacks.
+
 ## What's only tested
 - That the hashes scatter keys and partners evenly, use all their bytes, and give the bits that they gave in the first release.
 - How close estimates and their standard errors are, and where a key becomes indistinguishable. These are compared with true counts at several levels of noise, including each row of the table of errors.
@@ -109,7 +190,9 @@ Of saving:
 - That noise seldom gets a key listed at a fill of 0.2 or more, and that the list is empty once noise can saturate keys.
 - That a saved sketch reads back, including one from the first release, and that a malformed one is refused. There's no checksum, so a flipped bit in the array, a key or the seed isn't noticed. One in the seed loses every key's count.
 - That the shortlist estimates few of the keys that it's offered. The times above are measured by hand.
-- The full size: test/scale.stet runs 3 million keys, one of them with a million partners, and test/broad_key.stet takes one key to 100 million.
+- That a key that is clearly among a span's broadest is on that span's list: slow scanners, keys behind leaders that expire, late pairs, and after a flood, a merge or a save.
+- That a refused merge of windows names the settings that differ, and that a malformed saved window is refused.
+- The full size: test/scale.stet runs 3 million keys, one of them with a million partners, test/broad_key.stet takes one key to 100 million, and test/longest_window.stet runs 256 periods.
 
 ## What's checked at run time
-A layout's limits, and the position given to `has_bit`. Breaking one panics.
+A layout's limits, a window's period length and number of periods, a span, and the position given to `has_bit`. Breaking one panics.
