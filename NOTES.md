@@ -1,17 +1,19 @@
 # Notes
 
 ## Open questions about the spec
-- When windows merge, "keys that either side kept" is taken span by span: each span chooses among the keys that either window kept for those same periods, just as two sketches of those periods would. A key that was kept only for some other span may need `consider`. The alternative is to let every span's keys compete in every span, but then a merge's time would grow with the square of the number of periods, and a key could be kept, or listed by luck, after all its pairs had expired.
+- The ticket "Merge in a larger array" asks for any larger array, but a merge takes in only one whose size is a whole multiple, as in all the ticket's cases. With any other size, some of the larger array's bits straddle two of the smaller's, and nothing says which of them a pair would have set. Setting one can lose the pair, and setting both invents one. Either breaks rules 2 and 6, so the merge is refused, and says why. That goes by the sizes alone, even if no such bit happens to be set, so that a merge that works on a quiet day can't fail on a busy one. Is an inexact merge wanted for those sizes, as a separate call that's exempt from the two rules?
 
 ## Rules that must always hold
 1. Playing the same song again counts for nothing: repeating a pair never changes the bit array.
-2. It doesn't matter where I count: merged arrays equal the array of the combined streams. Sketches that can't be merged are refused, and left as they were.
+2. It doesn't matter where I count: merged arrays equal the array of the combined streams, in the layout of the one that's added to, even if the other's array was larger. Sketches that can't be merged are refused, and left as they were.
 3. An estimate is never negative, and other keys' traffic doesn't inflate it.
 4. I'm never given a number that means nothing: a key whose bits are all set is saturated, and one that is lost in the noise is indistinguishable.
 5. The shortlist never outgrows the size that I chose, and a key that is clearly among the broadest is on it, even if the sketch was merged or read back before that key's pairs came.
 6. A window counts only the recent past: a span's bits are exactly those of a new sketch given only the counted pairs of its periods, after any adds, moves, merges and saves. Expired pairs leave no trace, and live ones are never lost.
 7. One bad timestamp can't wipe out a day: a pair never moves a window, and one whose period isn't live changes nothing. Nor does a merge that's refused.
 8. A window's shortlist never outgrows its size, and a key that's clearly among a span's broadest is on it, with only a sketch's limit on merges. That holds even if it was modest in each period, or was hidden behind leaders that have since expired.
+9. A merge never changes the layout or shortlist size of the one that's added to, or anything in the other.
+10. Merges of equal layouts pay nothing for shrinking: they give the answers that they always gave, and are no slower.
 
 ## Other rules
 - Saturated keys lead the shortlist, and equal estimates go in the order of the keys' bytes.
@@ -22,5 +24,5 @@
 - A pair's bit depends only on the layout, on every machine and in every release, so that saved sketches can still be merged.
 - A window doesn't remember its starting time, which only sets the first current period.
 - A key that's put forward to a window competes in every span there is at the time. In a span made only of later periods, it's like any other key.
-- A refused merge of windows names every setting that differs, and not just the first.
+- A refused merge names every setting that's in its way, and no other. So a larger array that could have been merged in isn't named.
 - A saved window is refused if a span has a bit that a longer one lacks, if its spans differ in layout or shortlist size, or if no time falls in its current period.
