@@ -56,15 +56,37 @@ pub fn BitArray.set(edit self, at: Size) -> Bool {
   true
 }
 
-// Sets every bit that is set in `other`.
+// Sets every bit that is set in `other`. If that's several times as large, each run of that many of
+// its bits stands for one bit here.
 pub fn BitArray.merge(edit self, other: BitArray) {
-  require other.size == @size
+  require other.size % @size == 0
 
   claim @size == old @size
-  claim every at in 0..@size { @has(at) == ((old self).has(at) or other.has(at)) }
+  claim every at in 0..@size {
+    @has(at) == ((old self).has(at) or other.has_in_run(at, other.size / @size))
+  }
 
-  for index, word in other.words { @words[index] |= word }
-  @ones = @words.sum(word => word.count_ones())
+  if other.size == @size {
+    for index, word in other.words { @words[index] |= word }
+    @ones = @words.sum(word => word.count_ones())
+    return
+  }
+
+  run_length = other.size / @size
+  for index, word in other.words {
+    var rest = word
+    while rest != 0 {
+      decreases rest
+
+      _ = @set((64 * index + rest.trailing_zeros()) / run_length)
+      rest &= rest - 1
+    }
+  }
+}
+
+// Whether any bit is set in one run, when the array is cut into runs of this length.
+pub spec fn BitArray.has_in_run(self, run: Int, length: Int) -> Bool {
+  length > 0 and any at in 0..@size { @has(at) and at / length == run }
 }
 
 // Whether every bit that's set in `other` is set here too.

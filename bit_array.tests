@@ -26,6 +26,32 @@ test "a merge is a union" (first: List<Position>, second: List<Position>) {
   expect bits == array_of(first + second)
 }
 
+test "each bit of a larger array sets just the bit for its run" {
+  run_length = each(2, 3, 64, 100)
+  for run in 0..size {
+    for offset in 0..run_length {
+      var bits = BitArray.new(size), larger = BitArray.new(size * run_length)
+      _ = larger.set(run * run_length + offset)
+      bits.merge(larger)
+      expect bits == array_of([run])
+    }
+  }
+}
+
+test "a run counts once, however many of its bits are set" (
+  own: List<Position>,
+  runs: List<Position>,
+) {
+  run_length = each(2, 3, 64, 100)
+  var bits = array_of(own), larger = BitArray.new(size * run_length)
+  for run in runs {
+    for offset in 0..run_length { _ = larger.set(run * run_length + offset) }
+  }
+
+  bits.merge(larger)
+  expect bits == array_of(own + runs)
+}
+
 test "an array covers another if it has all its bits" (
   first: List<Position>,
   second: List<Position>,
