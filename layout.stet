@@ -24,6 +24,66 @@ pub data Layout {
   seed: [u8; 16] = [0; 16],
 } where tiers * tier_bits <= array_bits, "the array must have room for one key's portion"
 
+// Says which settings keep one layout from being merged into another.
+pub data DifferentLayouts {
+  array_bits: ArrayMismatch? = none,
+  tier_bits: Bool = false,
+  tiers: Bool = false,
+  seed: Bool = false,
+}
+
+// What's wrong with the size of the array that was to be merged in.
+pub type ArrayMismatch = smaller | not_a_multiple
+
+DifferentLayouts is Shown {
+  fn text(self) -> Text {
+    differences = @settings().join(" and different ")
+    "the sketches have different {differences}, so they can't be merged"
+  }
+}
+
+internal fn DifferentLayouts.settings(self) -> List<Text> {
+  var settings: List<Text> = match @array_bits {
+    none => []
+    some(:smaller) => ["array sizes (a smaller array can't go into a larger one)"]
+    some(:not_a_multiple) => ["array sizes (the larger isn't a whole multiple of the smaller)"]
+  }
+
+  if @tier_bits { settings.push("bits per tier") }
+  if @tiers { settings.push("numbers of tiers") }
+  if @seed { settings.push("seeds") }
+  settings
+}
+
+// Returns what keeps `other` from being merged into this layout, or none if nothing does.
+//
+// A position is a hash that's scaled to the array. So in an array that's n times as large, each run
+// of n bits has just the pairs of one bit here. At any other size, some bits straddle two of these,
+// and a merge would have to lose pairs or invent them.
+internal fn Layout.refusal_of(self, other: Layout) -> DifferentLayouts? {
+  claim (result is none) == @can_take_in(other)
+
+  var differs = DifferentLayouts {
+    tier_bits: other.tier_bits != @tier_bits,
+    tiers: other.tiers != @tiers,
+    seed: other.seed != @seed,
+  }
+
+  if other.array_bits % @array_bits != 0 {
+    differs.array_bits = if other.array_bits < @array_bits { :smaller } else { :not_a_multiple }
+  }
+
+  if differs == DifferentLayouts {} { none } else { differs }
+}
+
+// Whether the layouts are equal, except that the other's array may be several times as large.
+pub spec fn Layout.can_take_in(self, other: Layout) -> Bool {
+  other.array_bits % @array_bits == 0
+    and other.tier_bits == @tier_bits
+    and other.tiers == @tiers
+    and other.seed == @seed
+}
+
 // Stands for the bits of one key.
 internal type Portion { key_hash: u64 }
 

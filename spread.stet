@@ -20,6 +20,8 @@ pub type BitCount = bit_array.BitCount
 pub type TierBits = layout.TierBits
 pub type TierCount = layout.TierCount
 pub type Layout = layout.Layout
+pub type DifferentLayouts = layout.DifferentLayouts
+pub type ArrayMismatch = layout.ArrayMismatch
 pub type Spread = reading.Spread
 pub type Estimate = reading.Estimate
 pub type Entry = shortlist.Entry
@@ -31,15 +33,6 @@ pub type DifferentWindows = window.DifferentWindows
 
 pub type Sketch { pub readonly layout: Layout, bits: BitArray, shortlist: Shortlist }
   claim @bits.size == @layout.array_bits and @shortlist.gate.fits(@layout)
-
-// Two sketches can only be merged if their layouts are equal, seed and all.
-pub data DifferentLayouts {}
-
-DifferentLayouts is Shown {
-  fn text(self) -> Text {
-    "the sketches have different layouts or seeds, so they can't be merged"
-  }
-}
 
 // A shortlist size of 0 turns the shortlist off.
 pub fn Sketch.new(layout: Layout, shortlist_size: Size = 100) -> Sketch {
@@ -123,16 +116,16 @@ pub spec fn Sketch.accounts_for(self, key: [u8]) -> Bool {
 // Whether a key is far enough above the noise to be listed.
 pub spec fn Sketch.stands_out(self, key: [u8]) -> Bool { shortlist.stands_out(@layout, @bits, key) }
 
-// Adds all the pairs that `other` has seen. The shortlist keeps its size, and chooses among the
-// keys that either sketch was keeping. A key that is broad only in the two together may need
-// `consider`.
+// Adds all the pairs that `other` has seen. Its array may be a whole multiple of this one's size,
+// so merging into a new sketch shrinks it. The shortlist keeps its size, and chooses among the keys
+// that either sketch was keeping. A key that is broad only in the two together may need `consider`.
 pub fn Sketch.merge(edit self, other: Sketch) fails DifferentLayouts {
-  claim fails == (old @layout != other.layout)
+  claim succeeds == (old @layout).can_take_in(other.layout)
   claim if fails { identical(self, old self) }
   claim @layout == old @layout and @shortlist_size() == (old self).shortlist_size()
   claim if succeeds {
     every at in 0..@layout.array_bits {
-      @has_bit(at) == ((old self).has_bit(at) or other.has_bit(at))
+      @has_bit(at) == ((old self).has_bit(at) or other.has_bit_in(@layout, at))
     }
   }
 
@@ -145,9 +138,14 @@ pub fn Sketch.merge(edit self, other: Sketch) fails DifferentLayouts {
     (old self).is_keeping(kept) or other.is_keeping(kept)
   }
 
-  if @layout != other.layout { fail DifferentLayouts {} }
+  if @layout.refusal_of(other.layout) is some(refusal) { fail refusal }
   @bits.merge(other.bits)
   @shortlist.merge(@layout, @bits, other.shortlist)
+}
+
+// Whether a bit is set once the sketch is shrunk to a layout that can take it in.
+pub spec fn Sketch.has_bit_in(self, layout: Layout, at: Int) -> Bool {
+  @bits.has_in_run(at, @layout.array_bits / layout.array_bits)
 }
 
 // Lets a key compete for the shortlist on the partners that it already has. If it's given far more

@@ -6,8 +6,8 @@ const tiny = Layout { array_bits: 100, tier_bits: 4, tiers: 3 }
 
 data Pair { key: u8, partner: u8 }
 
-fn sketch_of(pairs: [Pair], shortlist_size: Size = 100) -> Sketch {
-  var sketch = Sketch.new(tiny, shortlist_size)
+fn sketch_of(pairs: [Pair], shortlist_size: Size = 100, layout: Layout = tiny) -> Sketch {
+  var sketch = Sketch.new(layout, shortlist_size)
   for pair in pairs { sketch.add([pair.key], [pair.partner]) }
   sketch
 }
@@ -32,19 +32,52 @@ test "merged arrays equal the array of the combined streams" (
   expect merged.bits == sketch_of(second + first).bits
 }
 
+type ArrayBits = Int where 12 <= it <= 200
+type Multiple = Int where 1 <= it <= 200
+
+test "a larger array merges as though its pairs had been counted in the smaller one" (
+  array_bits: ArrayBits,
+  multiple: Multiple,
+  first: List<Pair>,
+  second: List<Pair>,
+) {
+  small = Layout { ..tiny, array_bits }
+  var merged = sketch_of(first, layout: small)
+  merged.merge(sketch_of(second, layout: Layout { ..tiny, array_bits: multiple * array_bits }))
+  expect merged.layout == small
+  expect merged.bits == sketch_of(first + second, layout: small).bits
+}
+
+test "whatever an array's size, merging it in never loses or invents a pair" {
+  pairs = List.filled_by(40, n => Pair { key: u8(n), partner: 0 })
+  var accepted = List<Int>()
+  for array_bits in 12..=550 {
+    var merged = Sketch.new(tiny)
+    merged.merge(sketch_of(pairs, layout: Layout { ..tiny, array_bits })) catch _ {
+      expect merged == Sketch.new(tiny)
+      continue
+    }
+
+    expect merged.bits == sketch_of(pairs).bits
+    accepted.push(array_bits)
+  }
+
+  expect accepted == [100, 200, 300, 400, 500]
+}
+
 test "a sketch with another layout is refused, and changes nothing" {
-  var other = Sketch.new(
-    each(
-      Layout { ..tiny, array_bits: 101 },
-      Layout { ..tiny, tier_bits: 5 },
-      Layout { ..tiny, tiers: 2 },
-      Layout { ..tiny, seed: [1; 16] },
-    )
+  (other_layout, refusal) = each(
+    (Layout { ..tiny, array_bits: 50 }, DifferentLayouts { array_bits: :smaller }),
+    (Layout { ..tiny, array_bits: 99 }, DifferentLayouts { array_bits: :smaller }),
+    (Layout { ..tiny, array_bits: 101 }, DifferentLayouts { array_bits: :not_a_multiple }),
+    (Layout { ..tiny, tier_bits: 5 }, DifferentLayouts { tier_bits: true }),
+    (Layout { ..tiny, tiers: 2 }, DifferentLayouts { tiers: true }),
+    (Layout { ..tiny, seed: [1; 16] }, DifferentLayouts { seed: true }),
   )
 
+  var sketch = Sketch.new(tiny), other = Sketch.new(other_layout)
   other.add("song", "ann")
-  var sketch = Sketch.new(tiny)
-  expect sketch.merge(other) fails DifferentLayouts {}
+  expect sketch.merge(other) fails refusal
   expect sketch == Sketch.new(tiny)
 }
 

@@ -10,15 +10,22 @@ fn read_back(sketch: Sketch) -> Sketch {
   bytes.try_decode<Sketch>(bytes.encode(sketch)) else panic("a saved sketch was refused")
 }
 
-type Break = saved | merged | merged_without_shortlist | merged_into_new | merged_and_saved
+type Break =
+  | saved
+  | merged
+  | merged_without_shortlist
+  | merged_into_new
+  | merged_and_saved
+  | merged_with_larger
 
 // Returns a sketch to go on with. Unless it's only saved, it takes in a crowd of other keys.
 fn interrupted(take sketch: Sketch, kind: Break) -> Sketch {
   if kind is :saved { return read_back(sketch) }
 
-  var other = Sketch.new(small, if kind is :merged_without_shortlist { 0 } else { 4 })
+  layout = if kind is :merged_with_larger { Layout { ..small, array_bits: 3 << 18 } } else { small }
+  var other = Sketch.new(layout, if kind is :merged_without_shortlist { 0 } else { 4 })
   for key in 0..30 { add_partners(edit other, "other {key}", 100) }
-  add_noise(edit other, 0.3)
+  add_noise(edit other, 0.3 / F64(layout.array_bits / small.array_bits))
   sketch.merge(other)
 
   if kind is :merged_into_new {

@@ -28,3 +28,19 @@ test "a sketch from the first release reads back, and its pairs have the bits th
     == ["anthem: saturated", "ballad: about 72 ± 11"]
   expect bytes.encode(restored) == encoded
 }
+
+test "a sketch from the first release can be on either side of a merge with another size" {
+  encoded = codec.from_hex(first_release_hex.join("")) else panic("the sample isn't hex")
+  var merged = bytes.try_decode<Sketch>(encoded) else panic("the sample was refused")
+  var other = Sketch.new(Layout { ..merged.layout, array_bits: each(350, 2100) })
+  add_partners(edit other, "chorale", 30)
+  if other.layout.array_bits < merged.layout.array_bits { swap(edit merged, edit other) }
+  merged.merge(other)
+
+  var fresh = Sketch.new(merged.layout)
+  for (key, partners) in [("anthem", 2000), ("ballad", 90), ("", 5), ("chorale", 30)] {
+    add_partners(edit fresh, key, partners)
+  }
+
+  for at in 0..fresh.layout.array_bits { expect merged.has_bit(at) == fresh.has_bit(at) }
+}

@@ -1,0 +1,95 @@
+// Merges that take in a larger array. Partner n is the text "pn".
+import bytes
+import spread { DifferentLayouts, Entry, Layout, Sketch }
+import ./windows { partners }
+
+const small = Layout { array_bits: 1 << 20 }
+const large = Layout { array_bits: 1 << 22 }
+
+// Gives a key the partners from `first` up to but not including `end`.
+fn add_range(edit sketch: Sketch, key: Str, first: Int, end: Int) {
+  for n in first..end { sketch.add(key, "p{n}") }
+}
+
+fn counts(entries: [Entry]) -> List<(Text, Int?)> {
+  entries.map(entry => (entry.key.utf8_lossy(), partners(entry.spread)))
+}
+
+fn read_back(sketch: Sketch) -> Sketch {
+  bytes.try_decode<Sketch>(bytes.encode(sketch)) else panic("a saved sketch was refused")
+}
+
+fn first_site() -> Sketch {
+  var sketch = Sketch.new(small, shortlist_size: 5)
+  add_range(edit sketch, "a", 0, 1000)
+  sketch
+}
+
+fn second_site(layout: Layout = large) -> Sketch {
+  var sketch = Sketch.new(layout, shortlist_size: 5)
+  add_range(edit sketch, "a", 500, 1500)
+  add_range(edit sketch, "b", 0, 300)
+  sketch
+}
+
+test "a site takes in another's larger array, and each keeps its layout" {
+  var first = first_site()
+  second = second_site()
+  first.merge(second)
+  expect first.layout == small and first.fill() == 1001.0 / F64(1 << 20)
+  expect counts(first.broadest()) == [("a", 1516), ("b", 294)]
+  expect second.layout == large and counts(second.broadest()) == [("a", 972), ("b", 294)]
+}
+
+test "a smaller array is refused" {
+  var second = second_site()
+  refusal = DifferentLayouts { array_bits: :smaller }
+  expect second.merge(first_site()) fails refusal
+  expect "{refusal}".contains("a smaller array can't go into a larger one")
+  expect second == second_site() and partners(second.estimate("a")) == 972
+}
+
+test "a larger array is refused for just the settings that are in the way" {
+  uneven = "array sizes (the larger isn't a whole multiple of the smaller)"
+  (layout, differences) = each(
+    (Layout { ..large, seed: [1; 16] }, "seeds"),
+    (Layout { ..large, tiers: 8 }, "numbers of tiers"),
+    (Layout { ..large, tier_bits: 128 }, "bits per tier"),
+    (Layout { array_bits: 3 << 19 }, uneven),
+    (Layout { array_bits: 3 << 19, seed: [1; 16] }, "{uneven} and different seeds"),
+  )
+
+  var first = first_site(), message = ""
+  first.merge(second_site(layout)) catch refusal { message = "{refusal}" }
+  expect message == "the sketches have different {differences}, so they can't be merged"
+  expect first == first_site() and counts(first.broadest()) == [("a", 1011)]
+}
+
+test "a saved sketch is shrunk, saved again and added to" {
+  var original = Sketch.new(Layout { array_bits: 12_000_000 }, shortlist_size: 5)
+  for (key, end) in [("a", 3000), ("b", 2000), ("c", 1000)] {
+    add_range(edit original, key, 0, end)
+  }
+
+  var shrunk = Sketch.new(Layout { array_bits: 1_000_000 }, shortlist_size: 2)
+  shrunk.merge(read_back(original))
+  expect counts(shrunk.broadest()) == [("a", 2944), ("b", 2025)]
+  expect partners(shrunk.estimate("c")) == 978
+  expect bytes.encode(shrunk).size < 130_000
+
+  shrunk = read_back(shrunk)
+  add_range(edit shrunk, "c", 1000, 6000)
+  expect counts(shrunk.broadest()) == [("c", 6099), ("a", 2942)]
+}
+
+test "a sketch that's shrunk too far is overfull" {
+  var original = Sketch.new(large, shortlist_size: 5)
+  add_range(edit original, "b", 0, 100)
+  for n in 0..100_000 { original.add("k{n}", "p0") }
+  expect partners(original.estimate("b")) == 96
+
+  var shrunk = Sketch.new(Layout { array_bits: 4096 }, shortlist_size: 5)
+  shrunk.merge(original)
+  expect shrunk.fill() == 1.0 and shrunk.estimate("b") is :saturated
+  expect shrunk.broadest().is_empty()
+}
