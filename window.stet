@@ -4,7 +4,7 @@
 // modest in every period and broad over all of them. Here each span has seen all of its own pairs
 // and no others, so its bits and its shortlist are those of an ordinary sketch.
 import bytes { Bytes }
-import ./layout { Layout }
+import ./layout { DifferentLayouts, Layout }
 import ./reading { Spread }
 import ./shortlist { Entry }
 import ./spread { Sketch }
@@ -41,13 +41,18 @@ NotLive is Shown {
   }
 }
 
-// Says which settings differ, in two windows that couldn't be merged.
-pub data DifferentWindows { layout: Bool, period_length: Bool, periods: Bool }
+// Says which settings keep one window from being merged into another. If the layout is among them,
+// `layout_details` says what's wrong with it.
+pub data DifferentWindows {
+  layout: Bool,
+  period_length: Bool,
+  periods: Bool,
+  layout_details: DifferentLayouts = DifferentLayouts {},
+}
 
 DifferentWindows is Shown {
   fn text(self) -> Text {
-    var settings = List<Text>()
-    if @layout { settings.push("layouts or seeds") }
+    var settings = @layout_details.settings()
     if @period_length { settings.push("period lengths") }
     if @periods { settings.push("numbers of periods") }
     differences = settings.join(" and different ")
@@ -138,14 +143,14 @@ fn Window.age_of(self, period: Int, during: Int) -> Size? {
 
 // Moves to the other window's period if that's later, and adds its pairs that are then live. Each
 // span's shortlist keeps its size, and chooses among the keys that either window was keeping for
-// those periods.
+// those periods. As with sketches, the other's array may be a whole multiple of this one's size.
 pub fn Window.merge(edit self, other: Window) fails DifferentWindows {
   spec later = max(old @current_period, other.current_period)
   spec own_lag = later - old @current_period
   spec other_lag = later - other.current_period
 
   claim succeeds
-    == (@layout == other.layout
+    == (@layout.can_take_in(other.layout)
       and @period_length == other.period_length
       and @periods == other.periods)
   claim if fails { identical(self, old self) }
@@ -156,15 +161,17 @@ pub fn Window.merge(edit self, other: Window) fails DifferentWindows {
       every at in 0..@layout.array_bits {
         @has_bit(at, span)
           == ((span > own_lag and (old self).has_bit(at, span - own_lag))
-            or (span > other_lag and other.has_bit(at, span - other_lag)))
+            or (span > other_lag and other.has_bit_in(@layout, at, span - other_lag)))
       }
     }
   }
 
+  refusal = @layout.refusal_of(other.layout)
   differs = DifferentWindows {
-    layout: @layout != other.layout,
+    layout: refusal is not none,
     period_length: @period_length != other.period_length,
     periods: @periods != other.periods,
+    layout_details: refusal else DifferentLayouts {},
   }
 
   if differs.layout or differs.period_length or differs.periods { fail differs }
@@ -258,6 +265,11 @@ pub spec fn Window.period_of(self, time: Int) -> Int {
   time.floor_div(@period_length)
 }
 
+// Whether a span's bit is set once the window is shrunk to a layout that can take it in.
+pub spec fn Window.has_bit_in(self, layout: Layout, at: Int, span: Int) -> Bool {
+  1 <= span <= @periods and @spans[span - 1].has_bit_in(layout, at)
+}
+
 pub spec fn Window.has_settings_of(self, other: Window) -> Bool {
   @layout == other.layout
     and @period_length == other.period_length
@@ -277,10 +289,10 @@ pub spec fn Window.is_moved_from(self, before: Window, period: Int) -> Bool {
 
 spec fn is_union(sketch: Sketch, first: Sketch, second: Sketch) -> Bool {
   sketch.layout == first.layout
-    and sketch.layout == second.layout
+    and sketch.layout.can_take_in(second.layout)
     and sketch.shortlist_size() == first.shortlist_size()
     and every at in 0..sketch.layout.array_bits {
-      sketch.has_bit(at) == (first.has_bit(at) or second.has_bit(at))
+      sketch.has_bit(at) == (first.has_bit(at) or second.has_bit_in(sketch.layout, at))
     }
 }
 

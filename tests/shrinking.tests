@@ -1,7 +1,8 @@
 // Merges that take in a larger array. Partner n is the text "pn".
 import bytes
-import spread { DifferentLayouts, Entry, Layout, Sketch }
-import ./windows { partners }
+import spread { DifferentLayouts, DifferentWindows, Entry, Layout, Sketch, Window }
+import ./windows
+import ./windows { give, partners }
 
 const small = Layout { array_bits: 1 << 20 }
 const large = Layout { array_bits: 1 << 22 }
@@ -92,4 +93,63 @@ test "a sketch that's shrunk too far is overfull" {
   shrunk.merge(original)
   expect shrunk.fill() == 1.0 and shrunk.estimate("b") is :saturated
   expect shrunk.broadest().is_empty()
+}
+
+fn first_window() -> Window {
+  var window = Window.new(small, period_length: 10, periods: 3, start: 50, shortlist_size: 5)
+  give(edit window, "x", 0, 1000, 40)
+  give(edit window, "y", 0, 1000, 50)
+  window
+}
+
+fn second_window(array_bits: Int = 1 << 23, period_length: Int = 10, periods: Int = 3) -> Window {
+  var window = Window.new(Layout { array_bits }, period_length, periods, 70, shortlist_size: 5)
+  give(edit window, "z", 0, 300, 60)
+  give(edit window, "y", 500, 1500, 70)
+  window
+}
+
+test "a window takes in another's larger array, at the later period" {
+  var first = first_window(), second = second_window()
+  if each(false, true) {
+    (first, second) = (windows.read_back(first), windows.read_back(second))
+  }
+
+  first.merge(second)
+  expect first.layout == small and first.current_period == 7
+  expect counts(first.broadest()) == [("y", 1477), ("z", 301)]
+  expect counts(first.broadest(span: 2)) == [("y", 965), ("z", 302)]
+  expect counts(first.broadest(span: 1)) == [("y", 964)]
+  expect second == second_window()
+}
+
+test "a window with a smaller array is refused" {
+  var second = second_window()
+  refusal = DifferentWindows {
+    layout: true,
+    period_length: false,
+    periods: false,
+    layout_details: DifferentLayouts { array_bits: :smaller },
+  }
+
+  expect second.merge(first_window()) fails refusal
+  expect second == second_window()
+}
+
+test "a window with a larger array is refused for just the setting that's in the way" {
+  (second, difference) = each(
+    (second_window(periods: 4), "numbers of periods"),
+    (second_window(period_length: 20), "period lengths"),
+    (second_window(3 << 19), "array sizes (the larger isn't a whole multiple of the smaller)"),
+  )
+
+  var first = first_window(), message = ""
+  first.merge(second) catch refusal {
+    expect refusal.layout == difference.starts_with("array sizes")
+    message = "{refusal}"
+  }
+
+  expect message == "the windows have different {difference}, so they can't be merged"
+  expect first == first_window() and first.current_period == 5
+  expect counts(first.broadest()) == [("x", 1019), ("y", 993)]
 }

@@ -1,4 +1,4 @@
-import spread { DifferentWindows, Layout, Window }
+import spread { DifferentLayouts, DifferentWindows, Layout, Window }
 import ./windows { give, has_bits_of, listed, plain_sketch, roomy, window_at }
 
 fn earlier_window() -> Window {
@@ -24,8 +24,8 @@ test "a merge with other settings is refused, says what differs, and changes not
   (layout, period_length, periods, differences) = each(
     (roomy, 20, 3, "period lengths"),
     (roomy, 10, 4, "numbers of periods"),
-    (Layout { ..roomy, seed: [1; 16] }, 10, 3, "layouts or seeds"),
-    (Layout { ..roomy, tiers: 8 }, 10, 4, "layouts or seeds and different numbers of periods"),
+    (Layout { ..roomy, seed: [1; 16] }, 10, 3, "seeds"),
+    (Layout { ..roomy, tiers: 8 }, 10, 4, "numbers of tiers and different numbers of periods"),
   )
 
   var window = earlier_window(), other = Window.new(layout, period_length, periods, start: 700)
@@ -34,6 +34,7 @@ test "a merge with other settings is refused, says what differs, and changes not
     layout: layout != roomy,
     period_length: period_length != 10,
     periods: periods != 3,
+    layout_details: DifferentLayouts { tiers: layout.tiers != 16, seed: layout.seed != roomy.seed },
   }
 
   expect window.merge(other) fails refusal
@@ -69,6 +70,19 @@ test "a key that neither window was keeping is listed once it's put forward" {
   expect listed(window, span: 1).is_empty() and listed(window, span: 2) == ["hidden"]
   window.move_to(20)
   expect listed(window) == ["hidden"]
+}
+
+test "a span doesn't choose among the keys that were kept only for other spans" {
+  layout = Layout { array_bits: roomy.array_bits * each(1, 2) }
+  var window = window_at(10), other = Window.new(layout, 10, 3, start: 10, shortlist_size: 1)
+  give(edit other, "steady", 0, 5000, 0)
+  for key in ["first", "second", "third"] { give(edit other, key, 0, 1000, 10) }
+  give(edit other, "steady", 0, 200, 10)
+
+  window.merge(other)
+  expect listed(window).has("steady") and not listed(window, span: 1).has("steady")
+  window.consider("steady")
+  expect listed(window, span: 1).has("steady")
 }
 
 test "windows at opposite ends of time merge" {

@@ -8,7 +8,7 @@ const period_length = 10
 
 data Pair { key: Text, partner: Text, period: Int }
 
-type Model { periods: Int, current: Int, counted: List<Pair> = [] }
+type Model { layout: Layout, periods: Int, current: Int, counted: List<Pair> = [] }
 
 fn period_of(time: Int) -> Int {
   var period = time / period_length
@@ -26,9 +26,12 @@ fn Model.add(edit self, key: Str, partner: Str, time: Int) -> NotLive? {
 
 fn Model.move_to(edit self, time: Int) { @current = max(@current, period_of(time)) }
 
-fn Model.merge(edit self, other: Model) {
+// Returns false if the merge is refused.
+fn Model.merge(edit self, other: Model) -> Bool {
+  if other.layout.array_bits < @layout.array_bits { return false }
   @current = max(@current, other.current)
   for pair in other.counted { @counted.push_unique(pair) }
+  true
 }
 
 fn Model.pairs_in(self, span: Int) -> List<Pair> {
@@ -38,6 +41,11 @@ fn Model.pairs_in(self, span: Int) -> List<Pair> {
 fn refusal_of(edit window: Window, key: Str, partner: Str, time: Int) -> NotLive? {
   window.add(key, partner, time) catch refusal { return refusal }
   none
+}
+
+fn merges(edit window: Window, other: Window) -> Bool {
+  window.merge(other) catch _ { return false }
+  true
 }
 
 type Key = u8 where it < 6
@@ -52,11 +60,12 @@ test "every span agrees with a new sketch of its pairs, after any steps" (
   starts: (Time, Time),
   steps: List<Step>,
 ) {
-  layout = Layout { array_bits: 200, tier_bits: 4, tiers: 3 }
-  var window = Window.new(layout, period_length, periods, starts.0)
-  var model = Model { periods, current: period_of(starts.0) }
-  var other = Window.new(layout, period_length, periods, starts.1)
-  var other_model = Model { periods, current: period_of(starts.1) }
+  tiny = Layout { array_bits: 200, tier_bits: 4, tiers: 3 }
+  var window = Window.new(tiny, period_length, periods, starts.0)
+  var model = Model { layout: tiny, periods, current: period_of(starts.0) }
+  other_layout = Layout { ..tiny, array_bits: each(200, 600) }
+  var other = Window.new(other_layout, period_length, periods, starts.1)
+  var other_model = Model { layout: other_layout, periods, current: period_of(starts.1) }
 
   for step in steps {
     now = model.current * period_length
@@ -69,10 +78,7 @@ test "every span agrees with a new sketch of its pairs, after any steps" (
         window.move_to(now + offset)
         model.move_to(now + offset)
       }
-      :merge => {
-        window.merge(other)
-        model.merge(other_model)
-      }
+      :merge => expect merges(edit window, other) == model.merge(other_model)
       :save => window = read_back(window)
       :switch_windows => {
         swap(edit window, edit other)
@@ -80,7 +86,8 @@ test "every span agrees with a new sketch of its pairs, after any steps" (
       }
     }
 
-    expect window.current_period == model.current
+    layout = model.layout
+    expect window.layout == layout and window.current_period == model.current
     for span in 1..=periods {
       pairs = model.pairs_in(span)
       var sketch = Sketch.new(layout)
