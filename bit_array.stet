@@ -59,7 +59,7 @@ pub fn BitArray.set(edit self, at: Size) -> Bool {
 // Sets every bit that is set in `other`. If that's several times as large, each run of that many of
 // its bits stands for one bit here.
 pub fn BitArray.merge(edit self, other: BitArray) {
-  require other.size % @size == 0
+  proved require other.size % @size == 0
 
   claim @size == old @size
   claim every at in 0..@size {

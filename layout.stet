@@ -63,6 +63,7 @@ internal fn DifferentLayouts.settings(self) -> List<Text> {
 internal fn Layout.refusal_of(self, other: Layout) -> DifferentLayouts? {
   claim (result is none) == @can_take_in(other)
 
+  if other == self { return none }  // This spares the usual merge a division.
   var differs = DifferentLayouts {
     tier_bits: other.tier_bits != @tier_bits,
     tiers: other.tiers != @tiers,
