@@ -69,19 +69,51 @@ pub fn BitArray.merge(edit self, other: BitArray) {
   if other.size == @size {
     for index, word in other.words { @words[index] |= word }
     @ones = @words.sum(word => word.count_ones())
-    return
+  } else {
+    @merge_runs(other, other.size / @size)
+  }
+}
+
+fn BitArray.merge_runs(edit self, other: BitArray, run_length: Size) {
+  proved require run_length > 0 and other.size == @size * run_length
+
+  claim @size == old @size
+  claim every run in 0..@size {
+    @has(run) == ((old self).has(run) or other.has_in_run(run, run_length))
   }
 
-  run_length = other.size / @size
-  for index, word in other.words {
-    var rest = word
-    while rest != 0 {
-      decreases rest
-
-      _ = @set((64 * index + rest.trailing_zeros()) / run_length)
-      rest &= rest - 1
+  var from = 0
+  while other.next_set(from) is some(found) {
+    decreases other.size - from
+    invariant @size == old @size and 0 <= from <= other.size
+    invariant every run in 0..@size {
+      @has(run)
+        == ((old self).has(run) or any at in 0..from { other.has(at) and at / run_length == run })
     }
+
+    proof quotient_bound(found, run_length, @size)
+    _ = @set(found / run_length)
+    from = found + 1
   }
+}
+
+// Returns the first bit that's set, from a position on.
+fn BitArray.next_set(self, from: Size) -> Size? {
+  claim if result is some(found) { from <= found < @size and @has(found) }
+  claim every skipped in from..(result else @size) { not @has(skipped) }
+
+  var at = from
+  while at < @size {
+    decreases @size + 64 - at
+    invariant from <= at
+    invariant every skipped in from..min(at, @size) { not @has(skipped) }
+
+    rest = @words[at / 64] >> (at % 64)
+    if rest != 0 { return at + rest.trailing_zeros() }
+    at += 64 - at % 64
+  }
+
+  none
 }
 
 // Whether any bit is set in one run, when the array is cut into runs of this length.

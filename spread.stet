@@ -186,6 +186,15 @@ pub spec fn Sketch.has_bits_of(self, other: Sketch) -> Bool {
   }
 }
 
+// A sketch that has all of another's bits still has them once both are shrunk.
+internal proof fn shrinking_keeps_bits(sketch: Sketch, other: Sketch, layout: Layout) {
+  require sketch.has_bits_of(other)
+
+  claim every at in 0..layout.array_bits {
+    if other.has_bit_in(layout, at) { sketch.has_bit_in(layout, at) }
+  }
+}
+
 // What `bytes.encode` writes for a sketch, so that it can be kept, or merged on another machine.
 data SavedSketch {
   layout: Layout,

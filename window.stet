@@ -7,7 +7,7 @@ import bytes { Bytes }
 import ./layout { DifferentLayouts, Layout }
 import ./reading { Spread }
 import ./shortlist { Entry }
-import ./spread { Sketch }
+import ./spread { Sketch, shrinking_keeps_bits }
 
 pub type PeriodLength = Int where it >= 1
 pub type PeriodCount = Int where 1 <= it <= 256
@@ -189,6 +189,13 @@ pub fn Window.merge(edit self, other: Window) fails DifferentWindows {
     }
 
     @spans[at].merge(other.spans[at - lag]) catch _ { panic("every span has its window's layout") }
+  }
+
+  prove every longer in 1..@periods { @spans[longer].has_bits_of(@spans[longer - 1]) } by {
+    prove moved[longer].has_bits_of(moved[longer - 1])
+    if longer > lag {
+      shrinking_keeps_bits(other.spans[longer - lag], other.spans[longer - lag - 1], @layout)
+    }
   }
 }
 
