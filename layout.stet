@@ -109,14 +109,34 @@ internal fn Layout.position(self, portion: Portion, slot: Slot) -> Size {
 
   claim result < @array_bits
 
+  scale(@hash_of(portion, slot), @array_bits)
+}
+
+// This mustn't depend on the array's size, or arrays of different sizes couldn't be merged.
+fn Layout.hash_of(self, portion: Portion, slot: Slot) -> u64 {
+  require slot.tier < @tiers, slot.index < @tier_bits
+
   number = u64(slot.tier * @tier_bits + slot.index)
-  scale(splitmix.mix(portion.key_hash ^ (number *% splitmix.increment)), @array_bits)
+  splitmix.mix(portion.key_hash ^ (number *% splitmix.increment))
 }
 
 // The one bit of the array that a pair sets.
 pub spec fn Layout.position_of(self, key: [u8], partner: [u8]) -> Int {
   portion = @portion_of(key)
   @position(portion, @slot_of(portion, partner))
+}
+
+// A pair's bit in the smaller array stands for the run that has its bit in the larger one.
+pub proof fn positions_shrink(smaller: Layout, larger: Layout, key: [u8], partner: [u8]) {
+  require smaller.can_take_in(larger)
+
+  claim smaller.position_of(key, partner)
+    == larger.position_of(key, partner) / (larger.array_bits / smaller.array_bits)
+
+  portion = smaller.portion_of(key)
+  slot = smaller.slot_of(portion, partner)
+  prove larger.portion_of(key) == portion and larger.slot_of(portion, partner) == slot
+  scaling_shrinks(smaller.hash_of(portion, slot), smaller.array_bits, larger.array_bits)
 }
 
 // Returns the share of a key's partners that fall in a tier. The last tier takes all that are left.
@@ -131,4 +151,29 @@ fn scale(hash: u64, count: BitCount) -> Size {
   claim result < count
 
   Int(hash.mul_high(u64(count)))
+}
+
+proof fn scaling_shrinks(hash: u64, smaller: BitCount, larger: BitCount) {
+  require larger % smaller == 0
+
+  claim scale(hash, smaller) == scale(hash, larger) / (larger / smaller)
+
+  multiple = larger / smaller
+  prove larger == smaller * multiple
+  prove Int(hash) * larger == Int(hash) * smaller * multiple
+  factor_cancels(Int(hash) * smaller, multiple, pow256(8))
+}
+
+proof fn factor_cancels(n: Int, factor: Int, divisor: Int) {
+  require n >= 0, factor > 0, divisor > 0
+
+  claim n * factor / divisor / factor == n / divisor
+
+  quotient = n / divisor
+  prove quotient * divisor <= n < (quotient + 1) * divisor
+  prove quotient * factor * divisor <= n * factor < (quotient + 1) * factor * divisor
+  quotient_bound(n * factor, divisor, quotient * factor)
+  quotient_bound(n * factor, divisor, (quotient + 1) * factor)
+  quotient_bound(n * factor / divisor, factor, quotient)
+  quotient_bound(n * factor / divisor, factor, quotient + 1)
 }

@@ -1,5 +1,6 @@
 // The laws that span several calls. This file is only here for its proofs, and users can't import
 // it.
+import ./layout { positions_shrink }
 import ./spread { Layout, PeriodCount, PeriodLength, Sketch, Window }
 
 pub data Pair { key: List<u8>, partner: List<u8> }
@@ -15,14 +16,27 @@ pub fn repeat_changes_nothing(take sketch: Sketch, pair: Pair, between: [Pair]) 
   proof_only(identical(sketch, before))
 }
 
-// Merging the sketches of two streams gives the bits of one sketch that saw both.
-pub fn merge_equals_combined(layout: Layout, first: [Pair], second: [Pair]) -> ProofOnly<Bool> {
+// Merging the sketches of two streams gives the bits of one sketch that saw both, even if the
+// second was counted in a larger array.
+pub fn merge_equals_combined(
+  layout: Layout,
+  other_layout: Layout,
+  first: [Pair],
+  second: [Pair],
+) -> ProofOnly<Bool> {
+  proved require layout.can_take_in(other_layout)
+
   claim succeeds and result
 
-  var merged = Sketch.new(layout), other = Sketch.new(layout), combined = Sketch.new(layout)
+  var merged = Sketch.new(layout), other = Sketch.new(other_layout), combined = Sketch.new(layout)
   add_all(edit merged, first)
   add_all(edit other, second)
   merged.merge(other)
+  prove every at in 0..layout.array_bits {
+    other.has_bit_in(layout, at) == lands_on(layout, second, at)
+  } by {
+    shrunk_sketch_has_just(other, second, layout, at)
+  }
 
   add_all(edit combined, first)
   add_all(edit combined, second)
@@ -49,6 +63,38 @@ fn add_all(edit sketch: Sketch, pairs: [Pair]) {
 
 spec fn lands_on(layout: Layout, pairs: [Pair], at: Int) -> Bool {
   any pair in pairs { layout.position_of(pair.key, pair.partner) == at }
+}
+
+// A sketch that's shrunk has the bits that its pairs would have set in the smaller array.
+proof fn shrunk_sketch_has_just(sketch: Sketch, pairs: [Pair], layout: Layout, at: Int) {
+  require layout.can_take_in(sketch.layout)
+  require every bit in 0..sketch.layout.array_bits {
+    sketch.has_bit(bit) == lands_on(sketch.layout, pairs, bit)
+  }
+
+  claim sketch.has_bit_in(layout, at) == lands_on(layout, pairs, at)
+
+  prove every pair in pairs { shrinks(layout, sketch.layout, pair) } by {
+    positions_shrink(layout, sketch.layout, pair.key, pair.partner)
+  }
+
+  prove every pair in pairs {
+    sketch.has_bit(sketch.layout.position_of(pair.key, pair.partner))
+  }
+
+  prove every bit in 0..sketch.layout.array_bits {
+    if sketch.has_bit(bit) {
+      lands_on(layout, pairs, bit / (sketch.layout.array_bits / layout.array_bits))
+    }
+  }
+}
+
+// Whether a pair's bit in the smaller array stands for the run that has its bit in the larger one.
+spec fn shrinks(smaller: Layout, larger: Layout, pair: Pair) -> Bool {
+  run_length = larger.array_bits / smaller.array_bits
+  run_length > 0
+    and smaller.position_of(pair.key, pair.partner)
+      == larger.position_of(pair.key, pair.partner) / run_length
 }
 
 // A pair that a window counted, and the period that it came with.
@@ -128,7 +174,41 @@ pub fn merging_joins_histories(
   } by {
     spec expired = window.current_period - span
     prove matches_at(before, history, before.current_period - expired, at)
-    prove matches_at(other, others, other.current_period - expired, at)
+    if other.current_period > expired {
+      shrunk_span_has_just(other, others, window.layout, other.current_period - expired, at)
+    }
+  }
+}
+
+// A span that's shrunk has the bits that its pairs would have set in the smaller array.
+proof fn shrunk_span_has_just(
+  window: Window,
+  history: [Counted],
+  layout: Layout,
+  span: Int,
+  at: Int,
+) {
+  require has_just(window, history), layout.can_take_in(window.layout)
+  require 1 <= span <= window.periods
+
+  spec expired = window.current_period - span
+
+  claim window.has_bit_in(layout, at, span) == lands_after(layout, history, expired, at)
+
+  prove every counted in history { shrinks(layout, window.layout, counted.pair) } by {
+    positions_shrink(layout, window.layout, counted.pair.key, counted.pair.partner)
+  }
+
+  prove every bit in 0..window.layout.array_bits {
+    window.has_bit(bit, span) == lands_after(window.layout, history, expired, bit)
+  } by {
+    prove matches_at(window, history, span, bit)
+  }
+
+  prove every counted in history {
+    if counted.period > expired {
+      window.has_bit(window.layout.position_of(counted.pair.key, counted.pair.partner), span)
+    }
   }
 }
 

@@ -145,6 +145,8 @@ pub fn Sketch.merge(edit self, other: Sketch) fails DifferentLayouts {
 
 // Whether a bit is set once the sketch is shrunk to a layout that can take it in.
 pub spec fn Sketch.has_bit_in(self, layout: Layout, at: Int) -> Bool {
+  claim if layout == @layout and 0 <= at < layout.array_bits { result == @has_bit(at) }
+
   @bits.has_in_run(at, @layout.array_bits / layout.array_bits)
 }
 
