@@ -91,7 +91,6 @@ fn BitArray.merge_runs(edit self, other: BitArray, run_length: Size) {
         == ((old self).has(run) or any at in 0..from { other.has(at) and at / run_length == run })
     }
 
-    proof quotient_bound(found, run_length, @size)
     _ = @set(found / run_length)
     from = found + 1
   }

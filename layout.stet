@@ -159,8 +159,6 @@ proof fn scaling_shrinks(hash: u64, smaller: BitCount, larger: BitCount) {
   claim scale(hash, smaller) == scale(hash, larger) / (larger / smaller)
 
   multiple = larger / smaller
-  prove larger == smaller * multiple
-  prove Int(hash) * larger == Int(hash) * smaller * multiple
   factor_cancels(Int(hash) * smaller, multiple, pow256(8))
 }
 
@@ -170,10 +168,5 @@ proof fn factor_cancels(n: Int, factor: Int, divisor: Int) {
   claim n * factor / divisor / factor == n / divisor
 
   quotient = n / divisor
-  prove quotient * divisor <= n < (quotient + 1) * divisor
   prove quotient * factor * divisor <= n * factor < (quotient + 1) * factor * divisor
-  quotient_bound(n * factor, divisor, quotient * factor)
-  quotient_bound(n * factor, divisor, (quotient + 1) * factor)
-  quotient_bound(n * factor / divisor, factor, quotient)
-  quotient_bound(n * factor / divisor, factor, quotient + 1)
 }

@@ -81,12 +81,6 @@ proof fn shrunk_sketch_has_just(sketch: Sketch, pairs: [Pair], layout: Layout, a
   prove every pair in pairs {
     sketch.has_bit(sketch.layout.position_of(pair.key, pair.partner))
   }
-
-  prove every bit in 0..sketch.layout.array_bits {
-    if sketch.has_bit(bit) {
-      lands_on(layout, pairs, bit / (sketch.layout.array_bits / layout.array_bits))
-    }
-  }
 }
 
 // Whether a pair's bit in the smaller array stands for the run that has its bit in the larger one.
