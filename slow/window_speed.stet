@@ -96,6 +96,9 @@ fn time_other_calls(take window: Window) {
   start = Clock.monotonic()
   window.merge(other)
   lap(edit start, "merge")
+  var shrunk = Window.new(Layout { array_bits: 1 << 20 }, period_length: 1, periods, start: 0)
+  shrunk.merge(window)
+  lap(edit start, "shrink to 2^20 bits, leaving a fill of {shrunk.fill()}")
   window.move_to(Int.max_value())
   lap(edit start, "move to the end of time, leaving a fill of {window.fill()}")
 }
