@@ -37,7 +37,7 @@ Keys and partners are bytes, so pass text as it is, and a number as `u64(id).le_
 | `add(key, partner)` | Records a pair, by setting one bit. |
 | `estimate(key)` | Returns `:about` with `partners` and a `standard_error`, `:saturated` if all the key's bits are set, or `:indistinguishable` if it's less than three standard deviations above the noise. |
 | `broadest()` | Returns the shortlist, broadest first, with fresh estimates. It asks for more evidence than `estimate` does, even of a saturated key, so that the luckiest of millions of narrow keys is less likely to be listed. |
-| `merge(other)` | Adds another sketch's pairs. It fails with `DifferentLayouts` unless the layouts are equal. |
+| `merge(other)` | Adds another sketch's pairs, and keeps this one's layout and shortlist size. The layouts must be equal, except that the other's `array_bits` [may be a whole multiple](#shrinking-a-sketch) of this one's. Otherwise it changes nothing and fails with `DifferentLayouts`, which says what's in the way. |
 | `consider(key)` | Lets a key compete for the shortlist. The bits don't remember their keys, so after a merge this is the way to list one that neither sketch was keeping, unless it goes on gaining partners. If the merge left it saturated, it's the only way. |
 | `fill()`, `has_bit(at)` | Return the share of the array that's set, and one of its bits. |
 | `bytes.encode(sketch)`, `bytes.try_decode<Sketch>(b)` | Save a sketch and read it back. The bytes include the seed and the shortlist's keys. |
@@ -47,7 +47,7 @@ Each key has `tiers` tiers of `tier_bits` bits, scattered over the array. Half o
 
 | Field | Default | How to choose it |
 |-|-|-|
-| `array_bits` | | Four bits for each distinct pair keep the fill under a quarter. Broad keys need far fewer: a million partners set about 3,000 bits. It can't be less than `tiers * tier_bits`. |
+| `array_bits` | | Four bits for each distinct pair keep the fill under a quarter. Broad keys need far fewer: a million partners set about 3,000 bits. It can't be less than `tiers * tier_bits`. Choose a power of two if you may want to shrink it, or merge it with other sizes. |
 | `tier_bits` | 256 | Four times as many halve the error for broad keys, but double the noise for narrow ones. From 2 to 2^20. |
 | `tiers` | 16 | The defaults count well to 20 million partners, and saturate near 60 million. In between, only a few bits are clear and estimates are rough. Each further tier doubles both numbers. From 1 to 32. |
 | `seed` | zeros | If outsiders choose the keys or partners, use 16 secret random bytes, since whoever knows the seed can fake a broad key. |
@@ -68,6 +68,35 @@ A lucky narrow key can also get onto a shortlist that has room, with an estimate
 Once the array is so full that noise is likely to saturate a key, which is a fill of about 0.996 with the default tiers, the shortlist is empty. If a key has only 32 bits or fewer in all, then just short of that point up to 1 sketch in 4 lists a narrow key first, as saturated.
 
 The shortlist allows for about as many keys as there are set bits. If you pass `consider` many more, it can list some that were never added: a million of them put 23 on the list of a sketch with 3,000 pairs.
+
+## Shrinking a sketch
+A merge can take in a larger array, so sites can size their arrays for their own traffic and merge into the smallest. To shrink a sketch, merge it into a new one:
+
+```stet
+import bytes
+import acme/spread { Layout, Sketch }
+
+fn main() {
+  var plays = Sketch.new(Layout { array_bits: 1 << 26 })
+  for n in 0..1_000_000 { plays.add("anthem", "listener {n}") }
+
+  var shrunk = Sketch.new(Layout { ..plays.layout, array_bits: 1 << 16 }, plays.shortlist_size())
+  shrunk.merge(plays)
+
+  Console.print("before: {plays.estimate("anthem")}, in {bytes.encode(plays).size} bytes")
+  Console.print("after: {shrunk.estimate("anthem")}, in {bytes.encode(shrunk).size} bytes")
+}
+```
+```text
+before: about 1,024,427 ± 41,594, in 8388667 bytes
+after: about 1,014,295 ± 43,486, in 8249 bytes
+```
+
+The result is an ordinary sketch, with just the bits that it would have had if it had counted the pairs itself. So a much smaller array may be noisier, or overfull. Look at its `fill()` before you discard the original, since a smaller array can't be merged into a larger one.
+
+**The larger size must be a whole multiple of the smaller.** 12,000,000 bits go into 1,000,000 or 4,000,000, but not into 5,000,000 or 2^20. There, some of the larger array's bits would straddle two of the smaller's, and the merge would have to lose pairs or invent them. Two such sketches can still both be merged into a new one whose size divides both of theirs, if that's large enough.
+
+Shrinking needs no memory beyond the two sketches, and takes time in proportion to the larger array and its set bits. It took about 14 ms for 2^24 bits at a fill of 0.23, with no shortlist.
 
 ## Memory and speed
 Memory is the array, and up to twice `shortlist_size` keys. With the default tiers, an estimate takes 10 to 50 µs on one core, and `broadest` makes up to twice `shortlist_size` of them. That time, and so most of the shortlist's cost, grows in proportion to `tiers * tier_bits`.
@@ -129,11 +158,13 @@ A time is any Int, in your own unit. Its period is the time divided by `period_l
 | `add(key, partner, time)` | Counts a pair in its period, however late it arrives. If that isn't live, it changes nothing and fails with a `NotLive`, which is `:too_old` or `:in_future`. It never moves the window. A pair that's seen in several periods counts once, until the last of them expires. |
 | `estimate(key, span)`, `broadest(span)`, `fill(span)`, `has_bit(at, span)` | Answer as a sketch does. The span is from 1 to `periods`, and is all of them if you leave it out. |
 | `to_sketch(span)` | Returns a span as an ordinary sketch, which is independent of the window. |
-| `merge(other)` | Moves to the other window's period if that's later, and adds its pairs that are then live. The shortlist keeps its size. It fails with `DifferentWindows`, which says what differs, unless the layouts, period lengths and numbers of periods are equal. |
+| `merge(other)` | Moves to the other window's period if that's later, and adds its pairs that are then live. It keeps its layout and shortlist size. The period lengths and numbers of periods must be equal, and so must the layouts, except that the other's `array_bits` may be a whole multiple of this one's. Otherwise it changes nothing and fails with `DifferentWindows`, which says what's in the way. |
 | `consider(key)` | Lets a key compete in every span. |
 | `bytes.encode(window)`, `bytes.try_decode<Window>(b)` | Save a window and read it back. One whose spans contradict each other is refused. |
 
 Choose `array_bits` for the pairs of the whole window. A sketch's limits apply to each span, judged by that span's bits alone: the noise thresholds are the same, an overfull span lists nothing, a key that you put forward may be listed by luck, and saved bytes have no checksum. In a merge, each span chooses among the keys that either window was keeping for those periods, so any other key may need `consider`.
+
+To shrink a window, merge it into a new one with a smaller array, [as with a sketch](#shrinking-a-sketch). Start the new one no later than the old one's current period, or the merge will let pairs expire.
 
 ### What a window costs
 A window holds one sketch for each span, so it takes `periods` times a sketch's memory, and a pair of the current period is added to all of them. slow/window_speed.stet times 24 periods of 2^24 bits, which take 50 MB in memory and the same when saved. These are µs a pair:
@@ -153,13 +184,15 @@ That's 2 to 5 times as long as adding the pair to that one sketch 24 times. The 
 | `to_sketch` | under 1 ms |
 | `move_to`, by one period | up to 0.5 ms |
 | `move_to`, past every live period, however far | 3 to 6 ms |
-| `merge` | 0.3 to 0.4 s |
+| `merge` | 0.1 to 0.4 s |
+| Shrinking to 2^20 bits | 15 to 60 ms |
 | Saving, or reading back | about 0.1 s |
 
 ## What's proved
 Of the bits and estimates:
 - Adding a pair sets its one bit and no other. Adding it again changes nothing, whatever was added in between.
-- Merging the sketches of two streams gives the same bits as one sketch that saw both. A merge fails exactly when the layouts differ, and then changes nothing.
+- Merging the sketches of two streams gives the same bits as one sketch that saw both, in the layout of the one that's added to. That holds even if the other's array was larger.
+- A merge fails exactly when the seeds, numbers of tiers or bits per tier differ, or the other array's size isn't a whole multiple of this one's, and then changes nothing. It never changes the layout or the shortlist's size, and can only read the other sketch.
 - A number that `estimate` gives is at least 1, so it's never negative.
 - `estimate` reports a key as saturated exactly when all its bits are set.
 
@@ -175,10 +208,10 @@ Of saving:
 - The parts of a sketch that are saved are always accepted back, and give the same layout, bits, shortlist size and kept keys. Turning those parts into bytes and back is only tested.
 
 Of a window:
-- After any adds, moves, merges and saves, each span has exactly the bits of a new sketch that's given only the counted pairs of its periods. A sketch that's taken out has those bits too. Turning the saved parts into bytes and back is only tested.
+- After any adds, moves, merges and saves, each span has exactly the bits of a new sketch that's given only the counted pairs of its periods. That includes merges of larger arrays. A sketch that's taken out has those bits too. Turning the saved parts into bytes and back is only tested.
 - `add` counts a pair exactly when its period is live. Otherwise it changes nothing, and says rightly whether the pair was too old or in the future. It never moves the window.
 - A move goes to the later of the two periods, and changes nothing if that's the current one. Each span that goes on keeps its shortlist, and a span of only new periods keeps no key.
-- A merge fails exactly when the layouts, period lengths or numbers of periods differ, and then changes nothing. Otherwise it ends at the later period. No call changes a window's settings, including its shortlist size.
+- A merge fails exactly when the period lengths or numbers of periods differ, or sketches of those layouts would be refused, and then changes nothing. Otherwise it ends at the later period. No call changes a window's settings, including its shortlist size.
 - A span's estimates, shortlist and fill are those of the sketch that `to_sketch` gives, so what's proved above of `estimate` and `broadest` holds for them. In particular, the list is never longer than its size.
 - A key that's passed to `consider` is kept in every span, unless the shortlist is off.
 - The parts of a window that are saved are always accepted back. No window, even one that's read from damaged bytes, has a bit in one span that a longer span lacks.
@@ -191,8 +224,8 @@ Of a window:
 - That a saved sketch reads back, including one from the first release, and that a malformed one is refused. There's no checksum, so a flipped bit in the array, a key or the seed isn't noticed. One in the seed loses every key's count.
 - That the shortlist estimates few of the keys that it's offered. The times above are measured by hand.
 - That a key that is clearly among a span's broadest is on that span's list: slow scanners, keys behind leaders that expire, late pairs, and after a flood, a merge or a save.
-- That a refused merge of windows names the settings that differ, and that a malformed saved window is refused.
-- The full size: test/scale.stet runs 3 million keys, one of them with a million partners, test/broad_key.stet takes one key to 100 million, and test/longest_window.stet runs 256 periods.
+- That a refused merge of sketches or windows names just the settings that are in the way, and that a malformed saved window is refused.
+- The full size: test/scale.stet runs 3 million keys, one of them with a million partners, test/broad_key.stet takes one key to 100 million, and test/longest_window.stet runs and shrinks 256 periods.
 
 ## What's checked at run time
 A layout's limits, a window's period length and number of periods, a span, and the position given to `has_bit`. Breaking one panics.
