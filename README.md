@@ -196,25 +196,28 @@ Of the bits and estimates:
 - A number that `estimate` gives is at least 1, so it's never negative.
 - `estimate` reports a key as saturated exactly when all its bits are set.
 
-Of the shortlist, which is drawn from the keys that the sketch is keeping:
+Of the shortlist that `broadest` returns, which is drawn from the few keys that a sketch *keeps*:
 - It's never longer than its size, and has no key twice and none marked indistinguishable. Each entry has just what `estimate` gives for its key.
 - Saturated keys come first, then higher estimates before lower ones, and ties go in the order of the keys' bytes.
 - Each listed key is being kept and stands out from the noise. Any such key is listed, unless the list is full of keys that come before it. What counts as standing out is only tested.
-- At most twice `shortlist_size` keys are kept. A new sketch keeps none, and comes to keep a key only if it was the key given to `add` or `consider`, or the other sketch in a merge was keeping it.
-- A key is kept if it sets a new bit while fewer than `shortlist_size` keys are, or if it's passed to `consider` and the shortlist isn't off. Whether `add` notices a broad key after that is only tested.
-- `add`, `merge` and `consider` drop a kept key only if at least `shortlist_size` keys that are as broad remain. That includes the keys that the other sketch in a merge was keeping. Here breadth is the likeliest number of partners at that moment, even for a key that's lost in the noise. Working that number out is only tested.
 
-Of saving:
-- The parts of a sketch that are saved are always accepted back, and give the same layout, bits, shortlist size and kept keys. Turning those parts into bytes and back is only tested.
+Of which keys a sketch keeps:
+- It keeps at most twice `shortlist_size`. It starts with none, and gains only keys that are given to `add` or `consider`, or that the other sketch in a merge was keeping.
+- `add` starts keeping a key if its pair sets a new bit while fewer than `shortlist_size` keys are kept. Whether it notices a broad key after that is only tested.
+- `consider` always starts keeping its key, unless the shortlist is off. A later call may drop it, like any other.
+- A key is dropped only if `shortlist_size` keys remain that seem at least as broad. A merge treats the other sketch's keys in the same way. Keys are compared by their likeliest number of partners at that moment, even if they're lost in the noise. Working that number out is only tested.
 
 Of a window:
-- After any adds, moves, merges and saves, each span has exactly the bits of a new sketch that's given only the counted pairs of its periods. That includes merges of larger arrays. A sketch that's taken out has those bits too. Turning the saved parts into bytes and back is only tested.
+- After any adds, moves, merges and saves, each span has exactly the bits of a new sketch that's given only the counted pairs of its periods. That includes merges of larger arrays. The sketch from `to_sketch` has those bits too.
 - `add` counts a pair exactly when its period is live. Otherwise it changes nothing, and says rightly whether the pair was too old or in the future. It never moves the window.
-- A move goes to the later of the two periods, and changes nothing if that's the current one. Each span that goes on keeps its shortlist, and a span of only new periods keeps no key.
+- A move to a later period makes it the current one, and any other move changes nothing. After a move of n periods, spans of up to n are empty, and each longer one has the shortlist of the span that was n shorter.
 - A merge fails exactly when the period lengths or numbers of periods differ, or sketches of those layouts would be refused, and then changes nothing. Otherwise it ends at the later period. No call changes a window's settings, including its shortlist size.
-- A span's estimates, shortlist and fill are those of the sketch that `to_sketch` gives, so what's proved above of `estimate` and `broadest` holds for them. In particular, the list is never longer than its size.
-- A key that's passed to `consider` is kept in every span, unless the shortlist is off.
-- The parts of a window that are saved are always accepted back. No window, even one that's read from damaged bytes, has a bit in one span that a longer span lacks.
+- A span's estimates, shortlist and fill are those of the sketch that `to_sketch` gives, so what's proved above of `estimate` and `broadest` holds for them.
+- `consider` starts keeping its key in every span, unless the shortlist is off. `add` and `merge` follow a sketch's rules for which keys each span keeps, but for a window that's only tested.
+- No window, even one that's read from damaged bytes, has a bit in one span that a longer span lacks.
+
+Of saving:
+- What's saved is always enough to rebuild a sketch or a window, with the same settings, bits and kept keys, and a window's current period. Writing it as bytes and reading those back is only tested.
 
 ## What's only tested
 - That the hashes scatter keys and partners evenly, use all their bytes, and give the bits that they gave in the first release.
