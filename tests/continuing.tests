@@ -1,14 +1,9 @@
 // A key that is clearly among the broadest has to reach the shortlist whatever came before it.
-import bytes
 import random
 import spread { Layout, Sketch }
-import ./streams { add_noise, add_partners, names }
+import ./streams { add_noise, add_partners, names, read_back }
 
 const small = Layout { array_bits: 1 << 18, tier_bits: 64, tiers: 10 }
-
-fn read_back(sketch: Sketch) -> Sketch {
-  bytes.try_decode<Sketch>(bytes.encode(sketch)) else panic("a saved sketch was refused")
-}
 
 type Break =
   | saved

@@ -1,24 +1,12 @@
 // Merges that take in a larger array. Partner n is the text "pn".
 import bytes
-import spread { DifferentLayouts, DifferentWindows, Entry, Layout, Sketch, Window }
+import spread { DifferentLayouts, DifferentWindows, Layout, Sketch, Window }
+import ./streams { add_range, read_back }
 import ./windows
-import ./windows { give, partners }
+import ./windows { counts, give, partners }
 
 const small = Layout { array_bits: 1 << 20 }
 const large = Layout { array_bits: 1 << 22 }
-
-// Gives a key the partners from `first` up to but not including `end`.
-fn add_range(edit sketch: Sketch, key: Str, first: Int, end: Int) {
-  for n in first..end { sketch.add(key, "p{n}") }
-}
-
-fn counts(entries: [Entry]) -> List<(Text, Int?)> {
-  entries.map(entry => (entry.key.utf8_lossy(), partners(entry.spread)))
-}
-
-fn read_back(sketch: Sketch) -> Sketch {
-  bytes.try_decode<Sketch>(bytes.encode(sketch)) else panic("a saved sketch was refused")
-}
 
 fn first_site() -> Sketch {
   var sketch = Sketch.new(small, shortlist_size: 5)

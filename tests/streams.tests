@@ -1,8 +1,14 @@
 // Streams whose true counts are known.
+import bytes
 import spread { Sketch }
 
 pub fn add_partners(edit sketch: Sketch, key: Str, count: Int) {
   for partner in 0..count { sketch.add(key, u64(partner).le_bytes()) }
+}
+
+// Gives a key the partners from `first` up to but not including `end`. Partner n is "pn".
+pub fn add_range(edit sketch: Sketch, key: Str, first: Int, end: Int) {
+  for n in first..end { sketch.add(key, "p{n}") }
 }
 
 // Adds keys with one partner each, until that share of the array is set.
@@ -17,4 +23,8 @@ pub fn add_noise(edit sketch: Sketch, fill: F64) {
 // Returns the keys on the shortlist, in order.
 pub fn names(sketch: Sketch) -> List<Text> {
   sketch.broadest().map(entry => entry.key.utf8_lossy())
+}
+
+pub fn read_back(sketch: Sketch) -> Sketch {
+  bytes.try_decode<Sketch>(bytes.encode(sketch)) else panic("a saved sketch was refused")
 }

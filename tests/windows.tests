@@ -1,6 +1,6 @@
 // Windows and pairs for the tests. Partner n is the text "pn".
 import bytes
-import spread { Layout, Sketch, Spread, Window }
+import spread { Entry, Layout, Sketch, Spread, Window }
 
 pub const roomy = Layout { array_bits: 1 << 22 }
 
@@ -21,6 +21,10 @@ pub fn plain_sketch(key: Str, first: Int, end: Int) -> Sketch {
 
 pub fn partners(spread: Spread) -> Int? {
   if spread is :about(estimate) { estimate.partners } else { none }
+}
+
+pub fn counts(entries: [Entry]) -> List<(Text, Int?)> {
+  entries.map(entry => (entry.key.utf8_lossy(), partners(entry.spread)))
 }
 
 // Returns the keys on a span's shortlist, in order.
