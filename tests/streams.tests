@@ -11,6 +11,11 @@ pub fn add_range(edit sketch: Sketch, key: Str, first: Int, end: Int) {
   for n in first..end { sketch.add(key, "p{n}") }
 }
 
+// Gives the one partner "p0" to each key "kn", from `first` up to but not including `end`.
+pub fn add_narrow_keys(edit sketch: Sketch, first: Int, end: Int) {
+  for n in first..end { sketch.add("k{n}", "p0") }
+}
+
 // Adds keys with one partner each, until that share of the array is set.
 pub fn add_noise(edit sketch: Sketch, fill: F64) {
   var key: u64 = 0
