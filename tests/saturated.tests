@@ -38,3 +38,56 @@ test "a key that a merge saturated is listed as it gains partners" {
   add_range(edit sketch, "hit", 400_000, 800_000)
   expect names(sketch) == ["hit"] and sketch.broadest()[0].spread is :saturated
 }
+
+type Tiers = Int where 1 <= it <= 4
+type TierBits = Int where 2 <= it <= 40
+type ListSize = Int where 1 <= it <= 3
+type Percent = Int where 0 <= it <= 100
+type Cause = own_pairs | noise | merge | merge_of_larger
+
+// Gives a key more partners until it's saturated. It returns the first partner that it didn't give.
+fn saturate(edit sketch: Sketch, key: Str, first: Int) -> Int {
+  var next = first
+  while sketch.estimate(key) is not :saturated {
+    add_range(edit sketch, key, next, next + 10)
+    next += 10
+  }
+
+  next
+}
+
+// README.md promises that 20 times `tier_bits` new partners are all but sure to be enough.
+test "however a key became saturated, it's listed once it gains more partners" (
+  tiers: Tiers,
+  tier_bits: TierBits,
+  seed: u8,
+  size: ListSize,
+  rivals: List<Percent>,
+  head_start: Percent,
+) {
+  layout = Layout { array_bits: 1 << 13, tier_bits, tiers, seed: [seed; 16] }
+  cause = each(Cause.all)
+  multiple = if cause is :merge_of_larger { 3 } else { 1 }
+  var other = Sketch.new(Layout { ..layout, array_bits: multiple * layout.array_bits }, 0)
+  needed = saturate(edit other, "hit", 0)
+
+  // There are enough rivals that the list has to choose, and starts turning keys away.
+  var sketch = Sketch.new(layout, size)
+  add_range(edit sketch, "hit", 0, needed * head_start / 100)
+  for n in 0..=2 * size {
+    add_range(edit sketch, "rival {n}", 0, needed * (rivals.get(n) else 40) / 100)
+  }
+
+  match cause {
+    :own_pairs => {}
+    :noise => add_narrow_keys(edit sketch, 0, 20 * tiers * tier_bits)
+    :merge | :merge_of_larger => sketch.merge(other)
+  }
+
+  next = saturate(edit sketch, "hit", 0)
+  if each(false, true) { sketch = read_back(sketch) }
+  add_range(edit sketch, "hit", next, next + 20 * tier_bits)
+
+  is_full_of_saturated = sketch.broadest().count(entry => entry.spread is :saturated) == size
+  expect names(sketch).has("hit") or is_full_of_saturated
+}
