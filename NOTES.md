@@ -8,7 +8,7 @@
 2. It doesn't matter where I count: merged arrays equal the array of the combined streams, in the layout of the one that's added to, even if the other's array was larger. Sketches that can't be merged are refused, and left as they were.
 3. An estimate is never negative, and other keys' traffic doesn't inflate it.
 4. I'm never given a number that means nothing: a key whose bits are all set is saturated, and one that is lost in the noise is indistinguishable.
-5. The shortlist never outgrows the size that I chose, and a key that is clearly among the broadest is on it, even if the sketch was merged or read back before that key's pairs came.
+5. The shortlist never outgrows the size that I chose, and a key that is clearly among the broadest is on it, even if the sketch was merged or read back before that key's pairs came, or the key was saturated before most of its partners came.
 6. A window counts only the recent past: a span's bits are exactly those of a new sketch given only the counted pairs of its periods, after any adds, moves, merges and saves. Expired pairs leave no trace, and live ones are never lost.
 7. One bad timestamp can't wipe out a day: a pair never moves a window, and one whose period isn't live changes nothing. Nor does a merge that's refused.
 8. A window's shortlist never outgrows its size, and a key that's clearly among a span's broadest is on it, with only a sketch's limit on merges. That holds even if it was modest in each period, or was hidden behind leaders that have since expired.
@@ -18,6 +18,7 @@
 ## Other rules
 - Saturated keys lead the shortlist, and equal estimates go in the order of the keys' bytes.
 - Once the shortlist has filled with saturated keys, only another saturated key can take the place of one. `add` soon stops looking for those, so which of them are listed depends on the order of the pairs. `merge` and `consider` still let them compete.
+- A pair that sets no new bit, even a repeat, may bring its key onto the shortlist, but only if the key is saturated.
 - Which keys are near the end of the shortlist can depend on the order of the pairs. The bits can't.
 - Sketches with different shortlist sizes can be merged, and the one that's added to keeps its size.
 - An empty key or partner is like any other.

@@ -38,7 +38,7 @@ Keys and partners are bytes, so pass text as it is, and a number as `u64(id).le_
 | `estimate(key)` | Returns `:about` with `partners` and a `standard_error`, `:saturated` if all the key's bits are set, or `:indistinguishable` if it's less than three standard deviations above the noise. |
 | `broadest()` | Returns the shortlist, broadest first, with fresh estimates. It asks for more evidence than `estimate` does, even of a saturated key, so that the luckiest of millions of narrow keys is less likely to be listed. |
 | `merge(other)` | Adds another sketch's pairs, and keeps this one's layout and shortlist size. The layouts must be equal, except that the other's `array_bits` [may be a whole multiple](#shrinking-a-sketch) of this one's. Otherwise it changes nothing and fails with `DifferentLayouts`, which says what's in the way. |
-| `consider(key)` | Lets a key compete for the shortlist. The bits don't remember their keys, so after a merge this is the way to list one that neither sketch was keeping, unless it goes on gaining partners. If the merge left it saturated, it's the only way. |
+| `consider(key)` | Lets a key compete for the shortlist. The bits don't remember their keys, so after a merge this is the way to list one that neither sketch was keeping, unless it goes on gaining partners. |
 | `fill()`, `has_bit(at)` | Return the share of the array that's set, and one of its bits. |
 | `bytes.encode(sketch)`, `bytes.try_decode<Sketch>(b)` | Save a sketch and read it back. The bytes include the seed and the shortlist's keys. |
 
@@ -65,7 +65,9 @@ Noise alone gets about one key in 700 an estimate, of about the size in the last
 
 A lucky narrow key can also get onto a shortlist that has room, with an estimate that's too high. With the default tiers and only keys of one partner, that happened in up to 1 sketch in 25 at a fill of 0.2 or more, 1 in 4 at 0.01, and 1 in 3 at 0.001. Smaller tiers are worse: with `tier_bits` of 32, it was about 1 in 10 from a fill of 0.2, and 2 in 3 at 0.001.
 
-Once the array is so full that noise is likely to saturate a key, which is a fill of about 0.996 with the default tiers, the shortlist is empty. If a key has only 32 bits or fewer in all, then just short of that point up to 1 sketch in 4 lists a narrow key first, as saturated.
+A saturated key that isn't listed gets onto the list as it gains partners, whether its own pairs, noise or a merge saturated it. That takes `tier_bits` new partners on average, so about 256 by default. Five times as many are enough in 99 cases of 100, and 20 times as many are all but sure to be. It doesn't happen in an overfull array, and `add` soon stops looking once the list is full of saturated keys.
+
+Once the array is so full that noise is likely to saturate a key, which is a fill of about 0.996 with the default tiers, the shortlist is empty. If a key has only 32 bits in all, then just short of that point up to 1 sketch in 4 lists a narrow key first, as saturated. With 8 bits, it's 1 in 2.
 
 The shortlist allows for about as many keys as there are set bits. If you pass `consider` many more, it can list some that were never added: a million of them put 23 on the list of a sketch with 3,000 pairs.
 
@@ -112,6 +114,8 @@ What a pair costs depends on how many keys are close to making the shortlist. It
 | 30,001 keys of 50 partners, side by side | up to 0.3 | 2 to 6 | 3 to 11 | 10 to 25 |
 
 A shortlist is nearly free while there are at most twice as many keys as it holds. At worst, pairs average three estimates each. The cost isn't even: now and then, one `add` estimates twice `shortlist_size` keys, which takes up to a second with a shortlist of 10,000.
+
+A pair that sets no new bit, such as a repeat, took 20 to 30 ns in slow/repeats.stet. One such pair in `tier_bits` has `add` read its key's bits until it finds a clear one, to see whether the key is saturated. It's always the same pairs, and one of them took up to 120 ns when the key was nearly saturated or the array nearly overfull.
 
 ## Counting only the recent past
 A window divides time into periods, and counts the pairs of the latest few. A *span* is the latest so many of those periods, and each span answers as a sketch of just its own pairs would. So a key that's modest in every hour is still listed for the day, and one that was hidden behind leaders is listed as soon as they expire.
@@ -190,7 +194,7 @@ That's 2 to 5 times as long as adding the pair to that one sketch 24 times. The 
 
 ## What's proved
 Of the bits and estimates:
-- Adding a pair sets its one bit and no other. Adding it again changes nothing, whatever was added in between.
+- Adding a pair sets its one bit and no other. Adding it again changes no bit, whatever was added in between, and changes nothing at all unless its key is saturated.
 - Merging the sketches of two streams gives the same bits as one sketch that saw both, in the layout of the one that's added to. That holds even if the other's array was larger.
 - A merge fails exactly when the seeds, numbers of tiers or bits per tier differ, or the other array's size isn't a whole multiple of this one's, and then changes nothing. It never changes the layout or the shortlist's size, and can only read the other sketch.
 - A number that `estimate` gives is at least 1, so it's never negative.
@@ -223,6 +227,7 @@ Of saving:
 - That the hashes scatter keys and partners evenly, use all their bytes, and give the bits that they gave in the first release.
 - How close estimates and their standard errors are, and where a key becomes indistinguishable. These are compared with true counts at several levels of noise, including each row of the table of errors.
 - That a key that is clearly among the broadest gets onto the shortlist, in any order of arrival, after a merge, after a sketch is read back, as the array fills, and in a quiet array where it leads by a single partner. It's a matter of chance near the end of the list, where keys within a few standard errors of each other may change places.
+- That a saturated key gets onto the list within 20 times `tier_bits` new partners, however it became saturated.
 - That noise seldom gets a key listed at a fill of 0.2 or more, and that the list is empty once noise can saturate keys.
 - That a saved sketch reads back, including one from the first release, and that a malformed one is refused. There's no checksum, so a flipped bit in the array, a key or the seed isn't noticed. One in the seed loses every key's count.
 - That the shortlist estimates few of the keys that it's offered. The times above are measured by hand.

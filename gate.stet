@@ -95,6 +95,10 @@ internal fn Gate.watches(self, slot: Slot) -> Bool {
   }
 }
 
+// Whether to look at a key whose pair fell on this slot and found it set, as all of a saturated
+// key's pairs do. That's one pair in `tier_bits`, since a look can read a whole tier or more.
+internal fn Gate.samples(self, slot: Slot) -> Bool { slot.index == 0 and self is not :closed }
+
 // Whether a key has reached the bar.
 internal fn Gate.passes(self, layout: Layout, bits: BitArray, portion: Portion) -> Bool {
   require bits.size == layout.array_bits

@@ -69,3 +69,12 @@ test "a gate expires when a quarter of the clear bits have been set" {
 
 expect Gate.at(:indistinguishable, small, 0.5) is :open
 expect Gate.at(:saturated, small, 0.5) is :closed
+
+test "one pair in `tier_bits` that sets no bit leads to a look, unless the gate is closed" {
+  bar = Spread.about(Estimate { partners: 1000, standard_error: 80.0 })
+  (gate, expected) = each((Gate.open, 1), (Gate.at(bar, small, 0.1), 1), (Gate.closed, 0))
+  for tier in 0..small.tiers {
+    slots = List.filled_by(small.tier_bits, index => Slot { tier, index })
+    expect slots.count(slot => gate.samples(slot)) == expected
+  }
+}

@@ -5,7 +5,8 @@ import ./spread { Layout, PeriodCount, PeriodLength, Sketch, Window }
 
 pub data Pair { key: List<u8>, partner: List<u8> }
 
-// Adding a pair again changes nothing at all, whatever was added in between.
+// Adding a pair again changes no bit, whatever was added in between. Unless its key is saturated,
+// it changes nothing at all.
 pub fn repeat_changes_nothing(take sketch: Sketch, pair: Pair, between: [Pair]) -> ProofOnly<Bool> {
   claim result
 
@@ -13,7 +14,10 @@ pub fn repeat_changes_nothing(take sketch: Sketch, pair: Pair, between: [Pair]) 
   add_all(edit sketch, between)
   spec before = sketch
   sketch.add(pair.key, pair.partner)
-  proof_only(identical(sketch, before))
+  proof_only(
+    (every at in 0..sketch.layout.array_bits { sketch.has_bit(at) == before.has_bit(at) })
+      and (before.is_saturated(pair.key) or identical(sketch, before))
+  )
 }
 
 // Merging the sketches of two streams gives the bits of one sketch that saw both, even if the

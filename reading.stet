@@ -73,6 +73,22 @@ internal fn count_zeros(layout: Layout, bits: BitArray, portion: Portion, tier: 
   zeros
 }
 
+// Whether all of a key's bits are set. It starts from the last tier, which is the last to fill, so
+// it seldom reads more than a few bits of a key that's far from saturated.
+internal fn has_no_zeros(layout: Layout, bits: BitArray, portion: Portion) -> Bool {
+  require bits.size == layout.array_bits
+
+  claim result == all_are_set(layout, bits, portion)
+
+  for tier in reverse 0..layout.tiers {
+    for index in 0..layout.tier_bits {
+      if not bits.has(layout.position(portion, Slot { tier, index })) { return false }
+    }
+  }
+
+  true
+}
+
 // One partner misses a given bit of this tier with a chance of exp(-rate).
 internal fn rate_of(layout: Layout, tier: Size) -> F64 {
   require tier < layout.tiers

@@ -58,6 +58,29 @@ internal fn Shortlist.offer(
   }
 }
 
+// Takes note of a key whose slot was set already, and may admit it if it's saturated. Such a key
+// never sets a new bit, so `offer` can't notice it.
+internal fn Shortlist.offer_if_saturated(
+  edit self,
+  layout: Layout,
+  bits: BitArray,
+  key: [u8],
+  portion: Portion,
+  slot: Slot,
+) {
+  require bits.size == layout.array_bits
+  proved require @gate.fits(layout)
+
+  claim @gate.fits(layout) and @capacity == old @capacity
+  claim if not reading.all_are_set(layout, bits, portion) { identical(self, old self) }
+  claim every other in old @candidates { @accounts_for(layout, bits, other) }
+  claim every kept in @candidates { kept == key or (old @candidates).has(kept) }
+
+  // An array that's too full lists nothing, and its clear bits take long to find.
+  if not @gate.samples(slot) or @candidates.has(key) or is_too_full(layout, bits) { return }
+  if reading.has_no_zeros(layout, bits, portion) { @admit(layout, bits, key) }
+}
+
 // Makes a key a candidate.
 internal fn Shortlist.admit(edit self, layout: Layout, bits: BitArray, key: [u8]) {
   require bits.size == layout.array_bits

@@ -52,7 +52,8 @@ pub fn Sketch.add(edit self, key: [u8], partner: [u8]) {
     @has_bit(at) == (at == target or (old self).has_bit(at))
   }
 
-  claim if (old self).has_bit(target) { identical(self, old self) }
+  claim if (old self).has_bit(target) { identical(@bits, old @bits) }
+  claim if (old self).has_bit(target) and not @is_saturated(key) { identical(self, old self) }
   claim every other in old @shortlist.candidates { @accounts_for(other) }
   claim every kept in @shortlist.candidates { kept == key or (old self).is_keeping(kept) }
   claim if not (old self).has_bit(target) and (old @shortlist.candidates).size < @shortlist_size() {
@@ -63,12 +64,14 @@ pub fn Sketch.add(edit self, key: [u8], partner: [u8]) {
   slot = @layout.slot_of(portion, partner)
   if @bits.set(@layout.position(portion, slot)) {
     @shortlist.offer(@layout, @bits, key, portion, slot)
+  } else {
+    @shortlist.offer_if_saturated(@layout, @bits, key, portion, slot)
   }
 }
 
 // Estimates how many distinct partners a key has. It reads all of the key's bits.
 pub fn Sketch.estimate(self, key: [u8]) -> Spread {
-  claim (result is :saturated) == reading.all_are_set(@layout, @bits, @layout.portion_of(key))
+  claim (result is :saturated) == @is_saturated(key)
   claim if result is :about(estimate) { estimate.partners >= 1 }
 
   Reading.of(@layout, @bits, @layout.portion_of(key)).spread(reading.usual_evidence)
@@ -103,6 +106,11 @@ pub fn Sketch.broadest(self) -> List<Entry> {
 }
 
 pub fn Sketch.shortlist_size(self) -> Size { @shortlist.capacity }
+
+// Whether all of a key's bits are set.
+pub spec fn Sketch.is_saturated(self, key: [u8]) -> Bool {
+  reading.all_are_set(@layout, @bits, @layout.portion_of(key))
+}
 
 // Whether the sketch remembers a key, which it has to in order to list it.
 pub spec fn Sketch.is_keeping(self, key: [u8]) -> Bool { @shortlist.candidates.has(key) }

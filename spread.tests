@@ -18,8 +18,13 @@ test "a pair sets one bit, however often it's added" {
   expect sketch.fill() == 0.01
 }
 
-test "replaying a stream changes nothing" (pairs: List<Pair>) {
-  expect sketch_of(pairs + pairs.reversed()) == sketch_of(pairs)
+test "replaying a stream changes nothing, but for keeping saturated keys" (pairs: List<Pair>) {
+  once = sketch_of(pairs)
+  twice = sketch_of(pairs + pairs.reversed())
+  expect twice.bits == once.bits
+  gained = twice.shortlist.candidates.difference(once.shortlist.candidates)
+  expect gained.all(key => once.estimate(key) is :saturated)
+  if gained.is_empty() { expect twice == once }
 }
 
 test "merged arrays equal the array of the combined streams" (
