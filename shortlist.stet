@@ -176,7 +176,7 @@ fn evidence_to_be_listed(bits: BitArray) -> F64 {
 // A saturated key has the most evidence that any key can have, as noise sets each of its bits with
 // a chance equal to the fill. Once even that isn't enough, the saturated keys may all be narrow
 // ones.
-fn is_too_full(layout: Layout, bits: BitArray) -> Bool {
+internal fn is_too_full(layout: Layout, bits: BitArray) -> Bool {
   -F64(layout.tiers * layout.tier_bits) * bits.fill().ln() < evidence_to_be_listed(bits)
 }
 

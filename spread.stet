@@ -73,6 +73,7 @@ pub fn Sketch.add(edit self, key: [u8], partner: [u8]) {
 pub fn Sketch.estimate(self, key: [u8]) -> Spread {
   claim (result is :saturated) == @is_saturated(key)
   claim if result is :about(estimate) { estimate.partners >= 1 }
+  claim if @is_overfull() { result is not :about(_) }
 
   Reading.of(@layout, @bits, @layout.portion_of(key)).spread(reading.usual_evidence)
 }
@@ -82,6 +83,7 @@ pub fn Sketch.estimate(self, key: [u8]) -> Spread {
 // the list may be short or empty. That makes a lucky narrow key unlikely, but can't rule one out.
 pub fn Sketch.broadest(self) -> List<Entry> {
   claim result.size <= @shortlist_size()
+  claim if @is_overfull() { result.is_empty() }
   claim every entry in result { entry.spread is not :indistinguishable }
   claim every entry in result { identical(entry.spread, @estimate(entry.key)) }
   claim every entry in result { @is_keeping(entry.key) and @stands_out(entry.key) }
@@ -111,6 +113,9 @@ pub fn Sketch.shortlist_size(self) -> Size { @shortlist.capacity }
 pub spec fn Sketch.is_saturated(self, key: [u8]) -> Bool {
   reading.all_are_set(@layout, @bits, @layout.portion_of(key))
 }
+
+// Whether the array is so full that noise is likely to saturate a key.
+pub spec fn Sketch.is_overfull(self) -> Bool { shortlist.is_too_full(@layout, @bits) }
 
 // Whether the sketch remembers a key, which it has to in order to list it.
 pub spec fn Sketch.is_keeping(self, key: [u8]) -> Bool { @shortlist.candidates.has(key) }
