@@ -7,7 +7,7 @@
 1. Playing the same song again counts for nothing: repeating a pair never changes the bit array.
 2. It doesn't matter where I count: merged arrays equal the array of the combined streams, in the layout of the one that's added to, even if the other's array was larger. Sketches that can't be merged are refused, and left as they were.
 3. An estimate is never negative, and other keys' traffic doesn't inflate it.
-4. I'm never given a number that means nothing: a key whose bits are all set is saturated, and one that is lost in the noise is indistinguishable.
+4. I'm never given a number that means nothing: a key whose bits are all set is saturated, and one that is lost in the noise is indistinguishable. An array that's too full to list any key gives no key a number, and each span of a window goes by its own bits.
 5. The shortlist never outgrows the size that I chose, and a key that is clearly among the broadest is on it, even if the sketch was merged or read back before that key's pairs came, or the key was saturated before most of its partners came.
 6. A window counts only the recent past: a span's bits are exactly those of a new sketch given only the counted pairs of its periods, after any adds, moves, merges and saves. Expired pairs leave no trace, and live ones are never lost.
 7. One bad timestamp can't wipe out a day: a pair never moves a window, and one whose period isn't live changes nothing. Nor does a merge that's refused.

@@ -35,7 +35,7 @@ Keys and partners are bytes, so pass text as it is, and a number as `u64(id).le_
 |-|-|
 | `Sketch.new(layout, shortlist_size = 100)` | Makes an empty sketch. A size of 0 turns the shortlist off. |
 | `add(key, partner)` | Records a pair, by setting one bit. |
-| `estimate(key)` | Returns `:about` with `partners` and a `standard_error`, `:saturated` if all the key's bits are set, or `:indistinguishable` if it's less than three standard deviations above the noise. |
+| `estimate(key)` | Returns `:about` with `partners` and a `standard_error`, `:saturated` if all the key's bits are set, or `:indistinguishable` if it's less than three standard deviations above the noise. An overfull array never gives `:about`. |
 | `broadest()` | Returns the shortlist, broadest first, with fresh estimates. It asks for more evidence than `estimate` does, even of a saturated key, so that the luckiest of millions of narrow keys is less likely to be listed. |
 | `merge(other)` | Adds another sketch's pairs, and keeps this one's layout and shortlist size. The layouts must be equal, except that the other's `array_bits` [may be a whole multiple](#shrinking-a-sketch) of this one's. Otherwise it changes nothing and fails with `DifferentLayouts`, which says what's in the way. |
 | `consider(key)` | Lets a key compete for the shortlist. The bits don't remember their keys, so after a merge this is the way to list one that neither sketch was keeping, unless it goes on gaining partners. |
@@ -61,13 +61,13 @@ Each key has `tiers` tiers of `tier_bits` bits, scattered over the array. Half o
 | 32 | 0.2 | 15% | 18 |
 | 1024 | 0.2 | 2.4% | 90 |
 
-Noise alone gets about one key in 700 an estimate, of about the size in the last column. So if you ask about very many keys, expect some of those. Beyond the table, estimates are rough and tend to be too high. At a fill of 0.99 they average about 1.4 times the truth, and at 0.998 one absent key in 200 gets an estimate, which can be in the millions. With `tier_bits` of 16, they average 1.7 times the truth at a fill of 0.9. If the array fills up, every key is saturated.
+Noise alone gets about one key in 700 an estimate, of about the size in the last column. So if you ask about very many keys, expect some of those. Beyond the table, estimates are rough and tend to be too high. At a fill of 0.99 they average about 1.4 times the truth, and at 0.996 one absent key in 350 gets an estimate, which can be near a million. With `tier_bits` of 16, they average 1.7 times the truth at a fill of 0.9. If the array fills up, every key is saturated.
 
 A lucky narrow key can also get onto a shortlist that has room, with an estimate that's too high. With the default tiers and only keys of one partner, that happened in up to 1 sketch in 25 at a fill of 0.2 or more, 1 in 4 at 0.01, and 1 in 3 at 0.001. Smaller tiers are worse: with `tier_bits` of 32, it was about 1 in 10 from a fill of 0.2, and 2 in 3 at 0.001.
 
 A saturated key that isn't listed gets onto the list as it gains partners, whether its own pairs, noise or a merge saturated it. That takes `tier_bits` new partners on average, so about 256 by default. Five times as many are enough in 99 cases of 100, and 20 times as many are all but sure to be. It doesn't happen in an overfull array, and `add` soon stops looking once the list is full of saturated keys.
 
-Once the array is so full that noise is likely to saturate a key, which is a fill of about 0.996 with the default tiers, the shortlist is empty. If a key has only 32 bits in all, then just short of that point up to 1 sketch in 4 lists a narrow key first, as saturated. With 8 bits, it's 1 in 2.
+The array is *overfull* once noise is likely to saturate a key, which is at a fill of about 0.996 with the default tiers. Then the shortlist is empty, and no key gets a number, however broad it is: a key is saturated if all its bits are set, and otherwise indistinguishable. If a key has only 32 bits in all, then just short of that point up to 1 sketch in 4 lists a narrow key first, as saturated. With 8 bits, it's 1 in 2.
 
 The shortlist allows for about as many keys as there are set bits. If you pass `consider` many more, it can list some that were never added: a million of them put 23 on the list of a sketch with 3,000 pairs.
 
@@ -166,7 +166,7 @@ A time is any Int, in your own unit. Its period is the time divided by `period_l
 | `consider(key)` | Lets a key compete in every span. |
 | `bytes.encode(window)`, `bytes.try_decode<Window>(b)` | Save a window and read it back. One whose spans contradict each other is refused. |
 
-Choose `array_bits` for the pairs of the whole window. A sketch's limits apply to each span, judged by that span's bits alone: the noise thresholds are the same, an overfull span lists nothing, a key that you put forward may be listed by luck, and saved bytes have no checksum. In a merge, each span chooses among the keys that either window was keeping for those periods, so any other key may need `consider`.
+Choose `array_bits` for the pairs of the whole window. A sketch's limits apply to each span, judged by that span's bits alone: the noise thresholds are the same, an overfull span lists nothing and gives no numbers, a key that you put forward may be listed by luck, and saved bytes have no checksum. In a merge, each span chooses among the keys that either window was keeping for those periods, so any other key may need `consider`.
 
 To shrink a window, merge it into a new one with a smaller array, [as with a sketch](#shrinking-a-sketch). Start the new one no later than the old one's current period, or the merge will let pairs expire.
 
@@ -199,6 +199,7 @@ Of the bits and estimates:
 - A merge fails exactly when the seeds, numbers of tiers or bits per tier differ, or the other array's size isn't a whole multiple of this one's, and then changes nothing. It never changes the layout or the shortlist's size, and can only read the other sketch.
 - A number that `estimate` gives is at least 1, so it's never negative.
 - `estimate` reports a key as saturated exactly when all its bits are set.
+- An overfull array gives no key a number, and lists none. The fill at which it becomes overfull is only tested.
 
 Of the shortlist that `broadest` returns, which is drawn from the few keys that a sketch *keeps*:
 - It's never longer than its size, and has no key twice and none marked indistinguishable. Each entry has just what `estimate` gives for its key.

@@ -15,7 +15,7 @@ pub type Spread =
   // All of the key's bits are set, so they put no upper limit on its partners.
   | saturated
 
-  // The key's bits look like those of a key that was never added.
+  // The key's bits look like those of a key that was never added, or the array is too full to tell.
   | indistinguishable
 
 pub data Estimate { partners: Size, standard_error: F64 }

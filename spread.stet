@@ -69,13 +69,16 @@ pub fn Sketch.add(edit self, key: [u8], partner: [u8]) {
   }
 }
 
-// Estimates how many distinct partners a key has. It reads all of the key's bits.
+// Estimates how many distinct partners a key has. It reads all of the key's bits. An array that's
+// too full to list any key gives no key a number.
 pub fn Sketch.estimate(self, key: [u8]) -> Spread {
   claim (result is :saturated) == @is_saturated(key)
   claim if result is :about(estimate) { estimate.partners >= 1 }
   claim if @is_overfull() { result is not :about(_) }
 
-  Reading.of(@layout, @bits, @layout.portion_of(key)).spread(reading.usual_evidence)
+  spread = Reading.of(@layout, @bits, @layout.portion_of(key)).spread(reading.usual_evidence)
+  if spread is :about(_) and shortlist.is_too_full(@layout, @bits) { return :indistinguishable }
+  spread
 }
 
 // Returns the keys with the most partners, broadest first, each with a fresh estimate. Saturated
