@@ -14,6 +14,7 @@
 8. A window's shortlist never outgrows its size, and a key that's clearly among a span's broadest is on it, with only a sketch's limit on merges. That holds even if it was modest in each period, or was hidden behind leaders that have since expired.
 9. A merge never changes the layout or shortlist size of the one that's added to, or anything in the other.
 10. Merges of equal layouts pay nothing for shrinking: they give the answers that they always gave, and are no slower.
+11. One flipped bit in a newly saved sketch or window never gives me a different one. Bytes that were saved with no checksum still read back and merge.
 
 ## Other rules
 - Saturated keys lead the shortlist, and equal estimates go in the order of the keys' bytes.
@@ -26,4 +27,5 @@
 - A window doesn't remember its starting time, which only sets the first current period.
 - A key that's put forward to a window competes in every span there is at the time. In a span made only of later periods, it's like any other key.
 - A refused merge names every setting that's in its way, and no other. So a larger array that could have been merged in isn't named.
+- A saved sketch's or window's checksum is worked out the same way in every release, so that its bytes still read back.
 - A saved window is refused if a span has a bit that a longer one lacks, if its spans differ in layout or shortlist size, or if no time falls in its current period.

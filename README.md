@@ -40,7 +40,7 @@ Keys and partners are bytes, so pass text as it is, and a number as `u64(id).le_
 | `merge(other)` | Adds another sketch's pairs, and keeps this one's layout and shortlist size. The layouts must be equal, except that the other's `array_bits` [may be a whole multiple](#shrinking-a-sketch) of this one's. Otherwise it changes nothing and fails with `DifferentLayouts`, which says what's in the way. |
 | `consider(key)` | Lets a key compete for the shortlist. The bits don't remember their keys, so after a merge this is the way to list one that neither sketch was keeping, unless it goes on gaining partners. |
 | `fill()`, `has_bit(at)` | Return the share of the array that's set, and one of its bits. |
-| `bytes.encode(sketch)`, `bytes.try_decode<Sketch>(b)` | Save a sketch and read it back. The bytes include the seed and the shortlist's keys. |
+| `bytes.encode(sketch)`, `bytes.try_decode<Sketch>(b)` | Save a sketch and read it back. The bytes include the seed, the shortlist's keys and [a checksum](#saving). |
 
 ## Choosing a layout
 Each key has `tiers` tiers of `tier_bits` bits, scattered over the array. Half of its partners fall in the first tier, a quarter in the second, and so on. An estimate is the number of partners that best explains those bits, given how full the other keys have made the array.
@@ -90,8 +90,8 @@ fn main() {
 }
 ```
 ```text
-before: about 1,024,427 ± 41,594, in 8388667 bytes
-after: about 1,014,295 ± 43,486, in 8249 bytes
+before: about 1,024,427 ± 41,594, in 8388678 bytes
+after: about 1,014,295 ± 43,486, in 8260 bytes
 ```
 
 The result is an ordinary sketch, with just the bits that it would have had if it had counted the pairs itself. So a much smaller array may be noisier, or overfull. Look at its `fill()` before you discard the original, since a smaller array can't be merged into a larger one.
@@ -164,9 +164,9 @@ A time is any Int, in your own unit. Its period is the time divided by `period_l
 | `to_sketch(span)` | Returns a span as an ordinary sketch, which is independent of the window. |
 | `merge(other)` | Moves to the other window's period if that's later, and adds its pairs that are then live. It keeps its layout and shortlist size. The period lengths and numbers of periods must be equal, and so must the layouts, except that the other's `array_bits` may be a whole multiple of this one's. Otherwise it changes nothing and fails with `DifferentWindows`, which says what's in the way. |
 | `consider(key)` | Lets a key compete in every span. |
-| `bytes.encode(window)`, `bytes.try_decode<Window>(b)` | Save a window and read it back. One whose spans contradict each other is refused. |
+| `bytes.encode(window)`, `bytes.try_decode<Window>(b)` | Save a window and read it back. One that's [damaged](#saving), or whose spans contradict each other, is refused. |
 
-Choose `array_bits` for the pairs of the whole window. A sketch's limits apply to each span, judged by that span's bits alone: the noise thresholds are the same, an overfull span lists nothing and gives no numbers, a key that you put forward may be listed by luck, and saved bytes have no checksum. In a merge, each span chooses among the keys that either window was keeping for those periods, so any other key may need `consider`.
+Choose `array_bits` for the pairs of the whole window. A sketch's limits apply to each span, judged by that span's bits alone: the noise thresholds are the same, an overfull span lists nothing and gives no numbers, and a key that you put forward may be listed by luck. In a merge, each span chooses among the keys that either window was keeping for those periods, so any other key may need `consider`.
 
 To shrink a window, merge it into a new one with a smaller array, [as with a sketch](#shrinking-a-sketch). Start the new one no later than the old one's current period, or the merge will let pairs expire.
 
@@ -191,6 +191,11 @@ That's 2 to 5 times as long as adding the pair to that one sketch 24 times. The 
 | `merge` | 0.1 to 0.4 s |
 | Shrinking to 2^20 bits | 15 to 60 ms |
 | Saving, or reading back | about 0.1 s |
+
+## Saving
+A saved sketch or window has a checksum, and `try_decode` returns none if it doesn't match. So one with a flipped bit is refused, unless it reads back exactly as it was saved, and other accidental damage almost always is too. The checksum doesn't stop forgery. It takes up to 11 bytes for a sketch, and for a window that much for each period and once more.
+
+**Bytes that were saved before there were checksums go unchecked.** They still read back and merge, but damage in them may not be noticed. A damaged window can then be far in the future, and merging it in empties a healthy one. To have them checked from now on, read them back and save them again. Those earlier releases refuse the new bytes, so upgrade whatever reads saves before whatever writes them.
 
 ## What's proved
 Of the bits and estimates:
@@ -230,7 +235,8 @@ Of saving:
 - That a key that is clearly among the broadest gets onto the shortlist, in any order of arrival, after a merge, after a sketch is read back, as the array fills, and in a quiet array where it leads by a single partner. It's a matter of chance near the end of the list, where keys within a few standard errors of each other may change places.
 - That a saturated key gets onto the list within 20 times `tier_bits` new partners, however it became saturated.
 - That noise seldom gets a key listed at a fill of 0.2 or more, and that the list is empty once noise can saturate keys.
-- That a saved sketch reads back, including one from the first release, and that a malformed one is refused. There's no checksum, so a flipped bit in the array, a key or the seed isn't noticed. One in the seed loses every key's count.
+- That a saved sketch reads back, including one from the first release, and that a malformed one is refused.
+- That a damaged save is refused. The tests flip every bit of many small sketches and windows, and try runs of bad bytes and torn writes. Saves with no checksum still read back.
 - That the shortlist estimates few of the keys that it's offered. The times above are measured by hand.
 - That a key that is clearly among a span's broadest is on that span's list: slow scanners, keys behind leaders that expire, late pairs, and after a flood, a merge or a save.
 - That a refused merge of sketches or windows names just the settings that are in the way, and that a malformed saved window is refused.

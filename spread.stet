@@ -9,6 +9,7 @@ must only panic explicitly
 import bytes { Bytes }
 import ./bit_array
 import ./bit_array { BitArray }
+import ./checksum { Checksum }
 import ./layout
 import ./reading
 import ./reading { Reading }
@@ -219,6 +220,21 @@ data SavedSketch {
   words: List<u64>,
   shortlist_size: Size,
   candidates: Set<List<u8>>,
+
+  // Earlier releases saved none. Fields are written in the order of their names' hashes, and this
+  // name comes first. So a flipped bit can't drop the field, or make other bytes pass for its none.
+  crc: u64? = none,
+}
+
+// Covers everything that's saved.
+internal fn Sketch.checksum(self) -> u64 {
+  var sum = Checksum.new()
+  for number in [@layout.array_bits, @layout.tier_bits, @layout.tiers] { sum.add_number(number) }
+  sum.add_bytes(@layout.seed)
+  sum.add_words(@bits.words)
+  sum.add_number(@shortlist.capacity)
+  for key in @shortlist.candidates { sum.add_bytes(key) }
+  sum.value
 }
 
 // What's saved is enough to rebuild the sketch, and is never refused. Only the gate is lost.
@@ -239,16 +255,21 @@ pub Sketch is StandIn {
       words: @bits.words,
       shortlist_size: @shortlist.capacity,
       candidates: @shortlist.candidates,
+      crc: @checksum(),
     }
   }
 
-  rejection = "must have bits that fit its layout, and candidates that fit its shortlist"
+  rejection =
+    "must be undamaged, with bits that fit its layout, and candidates that fit its shortlist"
 
   fn from_stand_in(take saved: SavedSketch) -> Sketch? {
-    Sketch {
+    sketch = Sketch {
       layout: saved.layout,
       bits: try BitArray.from_words(saved.layout.array_bits, take saved.words),
       shortlist: try Shortlist.from_candidates(saved.shortlist_size, take saved.candidates),
     }
+
+    if saved.crc is some(crc) and crc != sketch.checksum() { return none }
+    sketch
   }
 }

@@ -167,7 +167,7 @@ test "a sketch reads back with the same bits and shortlist" (pairs: List<Pair>) 
 }
 
 test "a saved sketch whose parts don't fit together is refused" {
-  saved = Sketch.new(tiny, shortlist_size: 1).stand_in()
+  saved = SavedSketch { ..Sketch.new(tiny, shortlist_size: 1).stand_in(), crc: none }
   expect Sketch.from_stand_in(SavedSketch { ..saved, words: [0, 1 << 35] }) is not none
   expect Sketch.from_stand_in(SavedSketch { ..saved, words: [0, 1 << 36] }) is none
   expect Sketch.from_stand_in(SavedSketch { ..saved, words: [0] }) is none
@@ -175,12 +175,26 @@ test "a saved sketch whose parts don't fit together is refused" {
   expect Sketch.from_stand_in(SavedSketch { ..saved, candidates: Set.of([[1], [2], [3]]) }) is none
 }
 
+// It's written as a sketch was before there were checksums.
+data Unchecked is Bytes {
+  layout: Layout,
+  words: List<u64>,
+  shortlist_size: Size,
+  candidates: Set<List<u8>>,
+}
+
+fn unchecked(sketch: Sketch) -> Unchecked {
+  SavedSketch { layout, words, shortlist_size, candidates, .. } = sketch.stand_in()
+  Unchecked { layout, words, shortlist_size, candidates }
+}
+
 test "damaged bytes are refused, or give a sketch that works" (
   pairs: List<Pair>,
   at: u8,
   byte: u8,
 ) {
-  var encoded = bytes.encode(sketch_of(pairs))
+  whole = sketch_of(pairs)
+  var encoded = each(bytes.encode(whole), bytes.encode(unchecked(whole)))
   expect bytes.try_decode<Sketch>(encoded[..Int(at) % encoded.size]) is none
 
   encoded[Int(at) % encoded.size] = byte

@@ -4,6 +4,7 @@
 // modest in every period and broad over all of them. Here each span has seen all of its own pairs
 // and no others, so its bits and its shortlist are those of an ordinary sketch.
 import bytes { Bytes }
+import ./checksum { Checksum }
 import ./layout { DifferentLayouts, Layout }
 import ./reading { Spread }
 import ./shortlist { Entry }
@@ -309,7 +310,23 @@ spec fn is_blank(sketch: Sketch) -> Bool {
 }
 
 // What `bytes.encode` writes for a window. The spans give its other settings.
-data SavedWindow { period_length: PeriodLength, current_period: Int, spans: List<Sketch> }
+data SavedWindow {
+  period_length: PeriodLength,
+  current_period: Int,
+  spans: List<Sketch>,
+
+  // As in SavedSketch, earlier releases saved none, and the name puts this field first.
+  crc: u64? = none,
+}
+
+// Each span checks itself too, but that wouldn't notice sound spans from two different saves.
+fn Window.checksum(self) -> u64 {
+  var sum = Checksum.new()
+  sum.add_number(@period_length)
+  sum.add_number(@current_period)
+  for sketch in @spans { sum.add_word(sketch.checksum()) }
+  sum.value
+}
 
 // What's saved is enough to rebuild the window, and is never refused.
 pub proof fn saving_loses_nothing(window: Window) {
@@ -320,18 +337,25 @@ pub Window is Bytes
 
 pub Window is StandIn {
   fn stand_in(self) -> SavedWindow {
-    SavedWindow { period_length: @period_length, current_period: @current_period, spans: @spans }
+    SavedWindow {
+      period_length: @period_length,
+      current_period: @current_period,
+      spans: @spans,
+      crc: @checksum(),
+    }
   }
 
   rejection =
-    "must have from 1 to 256 spans that agree with each other, and a period that has times"
+    "must be undamaged, with 1 to 256 spans that agree with each other, and a period that has times"
 
   fn from_stand_in(take saved: SavedWindow) -> Window? {
-    SavedWindow { period_length, current_period, spans } = take saved
+    SavedWindow { period_length, current_period, spans, crc } = take saved
     periods = try PeriodCount.of(spans.size)
     if not has_times(current_period, period_length) or not agree(spans) { return none }
     layout = spans[0].layout
-    Window { layout, period_length, periods, current_period, spans }
+    window = Window { layout, period_length, periods, current_period, spans }
+    if crc is some(expected) and expected != window.checksum() { return none }
+    window
   }
 }
 

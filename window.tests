@@ -10,7 +10,7 @@ fn sample() -> Window {
   window
 }
 
-// It's written as a window is, but can hold what no window could.
+// It's written as a window with no checksum is, but can hold what no window could.
 data Parts is Bytes { period_length: Int, current_period: Int, spans: List<Sketch> }
 
 fn Window.parts(self) -> Parts {
@@ -69,7 +69,7 @@ test "a saved sketch isn't taken for a window, nor a window for a sketch" {
 }
 
 test "damaged bytes are refused, or give a window that works" {
-  encoded = bytes.encode(sample())
+  encoded = each(bytes.encode(sample()), bytes.encode(sample().parts()))
   expect bytes.try_decode<Window>(encoded + [0]) is none
   for at in 0..encoded.size {
     expect bytes.try_decode<Window>(encoded[..at]) is none

@@ -20,7 +20,7 @@ pub fn sample_window() -> Window {
   window
 }
 
-fn flipped(saved: [u8], bit: Size) -> List<u8> {
+pub fn flipped(saved: [u8], bit: Size) -> List<u8> {
   var damaged = copy saved
   damaged[bit / 8] ^= u8(1) << (bit % 8)
   damaged

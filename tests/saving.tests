@@ -26,7 +26,10 @@ test "a sketch from the first release reads back, and its pairs have the bits th
   for at in 0..700 { expect restored.has_bit(at) == fresh.has_bit(at) }
   expect restored.broadest().map(entry => "{entry.key.utf8_lossy()}: {entry.spread}")
     == ["anthem: saturated", "ballad: about 72 ± 11"]
-  expect bytes.encode(restored) == encoded
+
+  // It's written as it was, but for a checksum in front.
+  expect bytes.Tree.read(bytes.encode(restored)) is some(:record(fields))
+    and bytes.Tree.read(encoded) == bytes.Tree.record(copy fields[1..])
 }
 
 test "a sketch from the first release can be on either side of a merge with another size" {
