@@ -192,6 +192,18 @@ That's 2 to 5 times as long as adding the pair to that one sketch 24 times. The 
 | Shrinking to 2^20 bits | 15 to 60 ms |
 | Saving, or reading back | about 0.1 s |
 
+**A long window with a shortlist is slow.** Each span keeps a shortlist of its own, so one pair can cost an estimate or more in every span, and their arrays don't fit in the cache. slow/long_window.stet adds 20,000 keys of one partner to the longest window, which has 256 periods, with 2^22 bits. That took 100 seconds, or 5 ms a pair, and 167 seconds on another machine. Here's what you can do about it, with the time for the same pairs:
+
+| Change | Time | What you give up |
+|-|-|-|
+| None | 100 s | |
+| A shortlist of 10, and not 100 | 75 s | Most of the list, for little gain |
+| `tier_bits` of 64, and not 256 | 33 s | Broad keys' errors are twice as large |
+| 24 longer periods, and not 256 | 2 to 3 s | Pairs expire in larger steps |
+| No shortlist | 0.1 to 0.5 s | `broadest` is empty, but `estimate` still answers for any key that you can name |
+
+So use the fewest periods that you can. If you need both a long reach and fine steps for the recent past, two windows of a few periods each, with different period lengths, cost far less than one long one.
+
 ## Saving
 A saved sketch or window has a checksum, and `try_decode` returns none if it doesn't match. So one with a flipped bit is refused, unless it reads back exactly as it was saved, and other accidental damage almost always is too. The checksum doesn't stop forgery. It takes up to 11 bytes for a sketch, and for a window that much for each period and once more.
 
