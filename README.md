@@ -101,7 +101,7 @@ The result is an ordinary sketch, with just the bits that it would have had if i
 Shrinking needs no memory beyond the two sketches, and takes time in proportion to the larger array and its set bits. It took about 14 ms for 2^24 bits at a fill of 0.23, with no shortlist.
 
 ## Memory and speed
-Memory is the array, and up to twice `shortlist_size` keys. With the default tiers, an estimate takes 10 to 50 µs on one core, and `broadest` makes up to twice `shortlist_size` of them. That time, and so most of the shortlist's cost, grows in proportion to `tiers * tier_bits`.
+Memory is the array, and up to twice `shortlist_size` keys, though [saving needs more](#saving). With the default tiers, an estimate takes 10 to 50 µs on one core, and `broadest` makes up to twice `shortlist_size` of them. That time, and so most of the shortlist's cost, grows in proportion to `tiers * tier_bits`.
 
 What a pair costs depends on how many keys are close to making the shortlist. It's cheapest when a few keys stand out: 16 million pairs over 3 million such keys took 100 to 400 ns each, with a shortlist of 100. It's dearest when keys grow side by side, since they keep overtaking each other. slow/speed.stet times these streams in 2^26 bits. The times are in µs a pair, and vary this much from one run or machine to another:
 
@@ -209,6 +209,16 @@ A saved sketch or window has a checksum, and `try_decode` returns none if it doe
 
 **Bytes that were saved before there were checksums go unchecked.** They still read back and merge, but damage in them may not be noticed. A damaged window can then be far in the future, and merging it in empties a healthy one. To have them checked from now on, read them back and save them again. Those earlier releases refuse the new bytes, so upgrade whatever reads saves before whatever writes them.
 
+**Saving and reading back need memory,** since the saved bytes are about as large as the sketch or window. slow/saving_memory.stet gives these peaks for a window of 192 MB, and a sketch of that size is much the same:
+
+| What you do | Peak | What's in memory |
+|-|-|-|
+| Save it | 386 MB | The window and its bytes |
+| Read it back, with the original gone | 386 to 390 MB | The bytes and the new window |
+| Read it back while you still hold the original, even to replace it | 578 MB | All three |
+
+Those are for an optimized build. One made with `--dev` peaks at 588 MB as it saves.
+
 ## What's proved
 Of the bits and estimates:
 - Adding a pair sets its one bit and no other. Adding it again changes no bit, whatever was added in between, and changes nothing at all unless its key is saturated.
@@ -249,7 +259,7 @@ Of saving:
 - That noise seldom gets a key listed at a fill of 0.2 or more, and that the list is empty once noise can saturate keys.
 - That a saved sketch reads back, including one from the first release, and that a malformed one is refused.
 - That a damaged save is refused. The tests flip every bit of many small sketches and windows, and try runs of bad bytes and torn writes. Saves with no checksum still read back.
-- That the shortlist estimates few of the keys that it's offered. The times above are measured by hand.
+- That the shortlist estimates few of the keys that it's offered. The times and peaks of memory above are measured by hand.
 - That a key that is clearly among a span's broadest is on that span's list: slow scanners, keys behind leaders that expire, late pairs, and after a flood, a merge or a save.
 - That a refused merge of sketches or windows names just the settings that are in the way, and that a malformed saved window is refused.
 - The full size: test/scale.stet runs 3 million keys, one of them with a million partners, test/broad_key.stet takes one key to 100 million, and test/longest_window.stet runs and shrinks 256 periods.
