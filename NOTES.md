@@ -1,7 +1,7 @@
 # Notes
 
 ## Open questions about the spec
-- The ticket "Merge in a larger array" asks for any larger array, but a merge takes in only one whose size is a whole multiple, as in all the ticket's cases. With any other size, some of the larger array's bits straddle two of the smaller's, and nothing says which of them a pair would have set. Setting one can lose the pair, and setting both invents one. Either breaks rules 2 and 6, so the merge is refused, and says why. That goes by the sizes alone, even if no such bit happens to be set, so that a merge that works on a quiet day can't fail on a busy one. Is an inexact merge wanted for those sizes, as a separate call that's exempt from the two rules?
+None.
 
 ## Rules that must always hold
 1. Playing the same song again counts for nothing: repeating a pair never changes the bit array.
@@ -26,6 +26,7 @@
 - A pair's bit depends only on the layout, on every machine and in every release, so that saved sketches can still be merged.
 - A window doesn't remember its starting time, which only sets the first current period.
 - A key that's put forward to a window competes in every span there is at the time. In a span made only of later periods, it's like any other key.
+- An array whose size isn't a whole multiple is refused by the sizes alone, even if its bits happen to fit, so that a merge that works on a quiet day can't fail on a busy one. There's no inexact merge.
 - A refused merge names every setting that's in its way, and no other. So a larger array that could have been merged in isn't named.
 - A saved sketch's or window's checksum is worked out the same way in every release, so that its bytes still read back.
 - A saved window is refused if a span has a bit that a longer one lacks, if its spans differ in layout or shortlist size, or if no time falls in its current period.
