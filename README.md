@@ -198,7 +198,7 @@ That's 2 to 5 times as long as adding the pair to that one sketch 24 times. The 
 |-|-|-|
 | None | 100 s | |
 | A shortlist of 10, and not 100 | 75 s | Most of the list, for little gain |
-| `tier_bits` of 64, and not 256 | 33 s | Broad keys' errors are twice as large |
+| `tier_bits` of 64, and not 256 | 33 s | Broad keys' errors are twice as large, and they saturate at about a fifth as many partners |
 | 24 longer periods, and not 256 | 2 to 3 s | Pairs expire in larger steps |
 | No shortlist | 0.1 to 0.5 s | `broadest` is empty, but `estimate` still answers for any key that you can name |
 
