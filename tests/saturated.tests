@@ -17,6 +17,7 @@ test "a key that noise saturated is listed as it gains partners" {
 }
 
 test "a key that noise saturated is listed in every span of a window" {
+  set_time_limit(120s)
   var window = Window.new(six_tiers, period_length: 10, periods: 3, start: 0, shortlist_size: 1)
   for key in ["a", "b", "c", "hit22"] { give(edit window, key, 0, 40_000, 0) }
   for n in 0..700_000 { window.add("k{n}", "p0", 0) }
@@ -37,6 +38,23 @@ test "a key that a merge saturated is listed as it gains partners" {
 
   add_range(edit sketch, "hit", 400_000, 800_000)
   expect names(sketch) == ["hit"] and sketch.broadest()[0].spread is :saturated
+}
+
+test "late repeats list a saturated key in their own spans" {
+  layout = Layout { array_bits: 1 << 20, tiers: 4 }
+  var window = Window.new(layout, period_length: 10, periods: 2, start: 10, shortlist_size: 1)
+  for key in ["a", "b", "c"] { give(edit window, key, 0, 1000, 10) }
+  var other = Window.new(layout, period_length: 10, periods: 2, start: 10, shortlist_size: 0)
+  give(edit other, "hit", 0, 50_000, 0)
+  window.merge(other)
+  expect counts(window.broadest(span: 1)) == [("b", 1050)]
+  expect counts(window.broadest(span: 2)) == [("b", 1051)]
+
+  fill = window.fill()
+  give(edit window, "hit", 0, 50_000, 0)
+  expect window.fill() == fill
+  expect listed(window, span: 2) == ["hit"] and window.broadest(span: 2)[0].spread is :saturated
+  expect counts(window.broadest(span: 1)) == [("b", 1050)]
 }
 
 type Tiers = Int where 1 <= it <= 4

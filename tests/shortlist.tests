@@ -1,6 +1,7 @@
 import random
 import spread { Estimate, Layout, Sketch }
-import ./streams { add_noise, add_partners, names }
+import ./streams { add_noise, add_partners, add_range, names, read_back }
+import ./windows { counts }
 
 const layout = Layout { array_bits: 1 << 19, tier_bits: 64, tiers: 10 }
 
@@ -55,6 +56,24 @@ test "a size of 0 turns the shortlist off" {
   add_partners(edit sketch, "hit", 1000)
   expect sketch.broadest().is_empty()
   expect sketch.estimate("hit") is :about(_)
+}
+
+test "a sketch with no shortlist passes on no keys" {
+  wide = Layout { array_bits: 1 << 20 }
+  var first = Sketch.new(wide, shortlist_size: 5), unlisted = Sketch.new(wide, shortlist_size: 0)
+  add_range(edit first, "a", 0, 1000)
+  unlisted.merge(first)
+  expect unlisted.broadest().is_empty()
+  unlisted.consider("a")
+  if each(false, true) { unlisted = read_back(unlisted) }
+  expect unlisted.broadest().is_empty()
+  expect unlisted.estimate("a") is :about(Estimate { partners: 1011, .. })
+
+  var last = Sketch.new(wide, shortlist_size: 5)
+  last.merge(unlisted)
+  expect last.broadest().is_empty()
+  last.consider("a")
+  expect counts(last.broadest()) == [("a", 1011)]
 }
 
 test "noise alone lists nothing, and doesn't push out a key that has gone quiet" {

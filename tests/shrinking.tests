@@ -83,6 +83,39 @@ test "a sketch that's shrunk too far is overfull" {
   expect shrunk.broadest().is_empty()
 }
 
+test "two sizes that refuse each other meet in a third" {
+  var first = Sketch.new(Layout { array_bits: 3_000_000 }, shortlist_size: 5)
+  add_range(edit first, "a", 0, 1000)
+  var second = second_site(Layout { array_bits: 2_000_000 })
+  expect first.merge(second) fails DifferentLayouts { array_bits: some(:smaller), .. }
+  expect second.merge(first) fails DifferentLayouts { array_bits: some(:not_a_multiple), .. }
+
+  var third = Sketch.new(Layout { array_bits: 1_000_000 }, shortlist_size: 5)
+  third.merge(first)
+  third.merge(second)
+  expect counts(third.broadest()) == [("a", 1515), ("b", 293)]
+}
+
+fn shrunk_to(array_bits: Int, original: Sketch) -> Sketch {
+  var sketch = Sketch.new(Layout { array_bits }, shortlist_size: 5)
+  sketch.merge(original)
+  sketch
+}
+
+test "shrinking by steps is the same as shrinking at once, and merging a copy changes nothing" {
+  var original = Sketch.new(large, shortlist_size: 5)
+  add_range(edit original, "a", 0, 2000)
+  add_range(edit original, "b", 0, 500)
+  at_once = shrunk_to(1 << 16, original)
+  expect at_once.fill() == 1226.0 / F64(1 << 16)
+  expect counts(at_once.broadest()) == [("a", 2057), ("b", 482)]
+
+  var by_steps = shrunk_to(1 << 16, shrunk_to(1 << 19, original))
+  expect by_steps == at_once
+  by_steps.merge(copy by_steps)
+  expect by_steps == at_once
+}
+
 fn first_window() -> Window {
   var window = Window.new(small, period_length: 10, periods: 3, start: 50, shortlist_size: 5)
   give(edit window, "x", 0, 1000, 40)
@@ -140,4 +173,22 @@ test "a window with a larger array is refused for just the setting that's in the
   expect message == "the windows have different {difference}, so they can't be merged"
   expect first == first_window() and first.current_period == 5
   expect counts(first.broadest()) == [("x", 1019), ("y", 993)]
+}
+
+test "a window that's shrunk into a later one keeps just the pairs that are live there" {
+  var original = Window.new(large, period_length: 10, periods: 3, start: 20, shortlist_size: 5)
+  give(edit original, "x", 0, 900, 0)
+  give(edit original, "y", 0, 600, 10)
+  give(edit original, "z", 0, 300, 20)
+
+  var later = Window.new(small, period_length: 10, periods: 3, start: 30, shortlist_size: 5)
+  later.merge(original)
+  expect later.current_period == 3
+  expect counts(later.broadest(span: 3)) == [("y", 626), ("z", 302)]
+  expect counts(later.broadest(span: 2)) == [("z", 301)]
+  expect later.broadest(span: 1).is_empty()
+
+  var too_late = Window.new(small, period_length: 10, periods: 3, start: 50, shortlist_size: 5)
+  too_late.merge(original)
+  expect too_late.current_period == 5 and too_late.fill() == 0.0 and too_late.broadest().is_empty()
 }

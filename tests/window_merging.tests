@@ -43,6 +43,20 @@ test "a merge with other settings is refused, says what differs, and changes not
   expect window.current_period == 5 and listed(window).sorted() == ["x", "y"]
 }
 
+test "a refusal names every setting that's in the way" {
+  var window = Window.new(Layout { array_bits: 1 << 20 }, 10, 3, start: 0, shortlist_size: 5)
+  layout = Layout { array_bits: 1 << 19, tier_bits: 128, tiers: 8, seed: [1; 16] }
+  var message = ""
+  window.merge(Window.new(layout, 20, 4, start: 0, shortlist_size: 5)) catch refusal {
+    message = "{refusal}"
+  }
+
+  expect message
+    == "the windows have different array sizes (a smaller array can't go into a larger one)"
+      + " and different bits per tier and different numbers of tiers and different seeds"
+      + " and different period lengths and different numbers of periods, so they can't be merged"
+}
+
 test "a merge keeps the shortlist's size, and ranks each span's keys by both windows' pairs" {
   var east = Window.new(roomy, period_length: 10, periods: 3, start: 10, shortlist_size: 2)
   give(edit east, "old", 0, 5000, 0)

@@ -30,6 +30,17 @@ test "a pair counts only if its period is live, and never moves the window" {
   expect window == before and window.current_period == window_at(start).current_period
 }
 
+test "a refused pair says why" {
+  (time, expected) = each(
+    (-1, "the pair is too old for the window"),
+    (30, "the pair is from a period that the window hasn't been moved to"),
+  )
+
+  var window = window_at(25), message = ""
+  window.add("a", "p0", time) catch refusal { message = "{refusal}" }
+  expect message == expected
+}
+
 test "each span answers as a plain sketch of its periods does" {
   var window = window_at(10)
   give(edit window, "a", 0, 1000, 0)
