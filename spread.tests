@@ -155,51 +155,3 @@ test "asking for a bit beyond the array panics, even within the last word" {
   at = each(100, 127)
   expect tasks.isolated(() => sketch.has_bit(at)) fails tasks.StopReport { .. }
 }
-
-test "a sketch reads back with the same bits and shortlist" (pairs: List<Pair>) {
-  sketch = sketch_of(pairs, shortlist_size: each(0, 1, 2, 100))
-  expect bytes.try_decode<Sketch>(bytes.encode(sketch)) is some(restored)
-    and restored.layout == sketch.layout
-    and restored.bits == sketch.bits
-    and restored.shortlist_size() == sketch.shortlist_size()
-    and restored.shortlist.candidates == sketch.shortlist.candidates
-    and restored.broadest() == sketch.broadest()
-}
-
-test "a saved sketch whose parts don't fit together is refused" {
-  saved = SavedSketch { ..Sketch.new(tiny, shortlist_size: 1).stand_in(), crc: none }
-  expect Sketch.from_stand_in(SavedSketch { ..saved, words: [0, 1 << 35] }) is not none
-  expect Sketch.from_stand_in(SavedSketch { ..saved, words: [0, 1 << 36] }) is none
-  expect Sketch.from_stand_in(SavedSketch { ..saved, words: [0] }) is none
-  expect Sketch.from_stand_in(SavedSketch { ..saved, words: [0, 0, 0] }) is none
-  expect Sketch.from_stand_in(SavedSketch { ..saved, candidates: Set.of([[1], [2], [3]]) }) is none
-}
-
-// It's written as a sketch was before there were checksums.
-data Unchecked is Bytes {
-  layout: Layout,
-  words: List<u64>,
-  shortlist_size: Size,
-  candidates: Set<List<u8>>,
-}
-
-fn unchecked(sketch: Sketch) -> Unchecked {
-  SavedSketch { layout, words, shortlist_size, candidates, .. } = sketch.stand_in()
-  Unchecked { layout, words, shortlist_size, candidates }
-}
-
-test "damaged bytes are refused, or give a sketch that works" (
-  pairs: List<Pair>,
-  at: u8,
-  byte: u8,
-) {
-  whole = sketch_of(pairs)
-  var encoded = each(bytes.encode(whole), bytes.encode(unchecked(whole)))
-  expect bytes.try_decode<Sketch>(encoded[..Int(at) % encoded.size]) is none
-
-  encoded[Int(at) % encoded.size] = byte
-  var sketch = bytes.try_decode<Sketch>(encoded) else return
-  sketch.add("song", "ann")
-  expect 0.0 < sketch.fill() <= 1.0
-  expect sketch.broadest().size <= sketch.shortlist_size()
-}

@@ -1,11 +1,26 @@
-// Saves from before there were checksums still read back, and are checked once they're saved again.
-import bytes
+// Bytes that earlier releases wrote, for saving.tests. Users hold saves like them, so never
+// regenerate them.
 import codec
-import spread { Sketch, Window }
-import ./damage { flipped, harmful_flips, sample_sketch, sample_window }
-import ./windows { counts, read_back }
 
-// The last release with no checksums wrote these bytes for the two samples. Never regenerate them.
+// This is from the first release.
+pub fn first_release_sketch() -> List<u8> { from_hex(first_release_hex) }
+
+// The last release with no checksums wrote these, for `sample_sketch` and `sample_window`.
+pub fn unchecked_sample_sketch() -> List<u8> { from_hex(sketch_hex) }
+pub fn unchecked_sample_window() -> List<u8> { from_hex(window_hex) }
+
+fn from_hex(lines: [Text]) -> List<u8> {
+  codec.from_hex(lines.join("")) else panic("the sample isn't hex")
+}
+
+const first_release_hex: List<Text> = [
+  "843128726a3eb63df66346616e7468656d4662616c6c6164400284ae61c9a0e9ecddf804",
+  "10500707070707070707070707070707070719bc02eb0b4040084102800120c000801a08",
+  "200007000120040042061109800000068404123000040180002800200000080840000100",
+  "01440216100804000a91204022104002500000004002a000200880a20440082040600810",
+  "802004",
+]
+
 const sketch_hex: List<Text> = [
   "843128726a3eb63df66141610584ae61c9a0e9ecddf8101900015000000000000000000000000000000000190010eb",
   "1840000000000001000000340012000000000004000000000000000000000000000000000008000000000000080000",
@@ -60,66 +75,3 @@ const window_hex: List<Text> = [
   "2000000000000000114004000400802000000000200080400400000108080001000018150110000010000000000000",
   "0000200000001a20a107",
 ]
-
-fn from_hex(lines: [Text]) -> List<u8> {
-  codec.from_hex(lines.join("")) else panic("the sample isn't hex")
-}
-
-fn old_sketch() -> Sketch {
-  bytes.try_decode<Sketch>(from_hex(sketch_hex)) else panic("the sample was refused")
-}
-
-fn old_window() -> Window {
-  bytes.try_decode<Window>(from_hex(window_hex)) else panic("the sample was refused")
-}
-
-test "an unchecked sketch reads back and merges" {
-  expect from_hex(sketch_hex).size == 561
-  expect counts(old_sketch().broadest()) == [("a", 97)]
-
-  var merged = Sketch.new(old_sketch().layout, shortlist_size: 5)
-  merged.merge(old_sketch())
-  expect merged == sample_sketch()
-}
-
-test "an unchecked window reads back and merges" {
-  window = old_window()
-  expect from_hex(window_hex).size == 1702 and window.current_period == 500_000
-  expect counts(window.broadest()) == [("b", 186), ("a", 97)]
-
-  var merged = Window.new(window.layout, 3600, periods: 3, start: 0, shortlist_size: 5)
-  merged.merge(window)
-  expect merged == read_back(sample_window())
-}
-
-test "an unchecked window with a flipped bit is refused, or still works" {
-  saved = from_hex(window_hex)
-  for bit in 0..8 * saved.size {
-    var window = bytes.try_decode<Window>(flipped(saved, bit)) else continue
-    for span in 1..window.periods { expect window.fill(span) <= window.fill(span + 1) }
-
-    window.move_to(Int.max_value())
-    window.add("song", "ann", Int.max_value())
-    expect window.fill(span: 1) == 1.0 / 4096.0
-  }
-}
-
-test "saved again, they're only a little larger, and are checked" {
-  sketch = bytes.encode(old_sketch())
-  expect sketch.size <= 593 and harmful_flips<Sketch>(sketch) == 0
-  window = bytes.encode(old_window())
-  expect window.size <= 1830 and harmful_flips<Window>(window) == 0
-}
-
-// If these change, every checked save that users hold is refused. A separate program worked them
-// out. Each has to be its record's first field, so that no damage can make a reader lose it.
-test "the checksums never change, and come first" {
-  (saved, expected) = each(
-    (bytes.encode(old_sketch()), u64(0x20beb2f6dd104c6)),
-    (bytes.encode(old_window()), u64(0x90afa93375a76044)),
-  )
-
-  expect bytes.Tree.read(saved) is some(:record(fields))
-    and fields[0] is (_, value)
-    and value == bytes.Tree.read(bytes.encode(expected))
-}
