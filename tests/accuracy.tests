@@ -1,7 +1,7 @@
 // Compares estimates with the true counts. The hashes are fixed, so each run gives the same
 // numbers.
 import spread { Layout, Sketch }
-import ./streams { add_noise, add_partners }
+import ./helpers { add_binary_partners, add_noise }
 
 const layout = Layout { array_bits: 1 << 19 }
 
@@ -18,7 +18,7 @@ test "estimates are centered on the truth, and their standard error is honest" {
 
   keys = 100
   var sketch = without_shortlist(layout)
-  for key in 0..keys { add_partners(edit sketch, "song {key}", partners) }
+  for key in 0..keys { add_binary_partners(edit sketch, "song {key}", partners) }
   add_noise(edit sketch, fill)
 
   // Each miss is measured in standard errors, so they should have a mean of 0 and a variance of 1.
@@ -48,8 +48,8 @@ test "errors, and the partners needed to stand out, are as documented" {
   )
 
   var sketch = without_shortlist(Layout { ..layout, tier_bits })
-  add_partners(edit sketch, "broad", 100_000)
-  for key in 0..100 { add_partners(edit sketch, "narrow {key}", needed) }
+  add_binary_partners(edit sketch, "broad", 100_000)
+  for key in 0..100 { add_binary_partners(edit sketch, "narrow {key}", needed) }
   add_noise(edit sketch, fill)
 
   :about(broad) = sketch.estimate("broad") else panic("the broad key has no estimate")
@@ -76,8 +76,8 @@ test "keys that were never added are seldom mistaken for real ones" {
 
 test "a narrow key fades into growing noise, and a broad one doesn't" {
   var sketch = without_shortlist(layout)
-  add_partners(edit sketch, "narrow", 20)
-  add_partners(edit sketch, "broad", 5000)
+  add_binary_partners(edit sketch, "narrow", 20)
+  add_binary_partners(edit sketch, "broad", 5000)
   expect sketch.estimate("narrow") is :about(narrow) and 15 <= narrow.partners <= 25
 
   add_noise(edit sketch, 0.5)
@@ -87,8 +87,8 @@ test "a narrow key fades into growing noise, and a broad one doesn't" {
 
 test "a key that outgrows its tiers is saturated, and more tiers count it" {
   var few = without_shortlist(Layout { ..layout, tiers: 3 }), many = without_shortlist(layout)
-  add_partners(edit few, "hit", 50_000)
-  add_partners(edit many, "hit", 50_000)
+  add_binary_partners(edit few, "hit", 50_000)
+  add_binary_partners(edit many, "hit", 50_000)
   expect few.estimate("hit") is :saturated
   expect many.estimate("hit") is :about(hit) and 44_000 < hit.partners < 56_000
 }
@@ -96,7 +96,7 @@ test "a key that outgrows its tiers is saturated, and more tiers count it" {
 test "the smallest and largest layouts work" {
   (tier_bits, tiers) = each((2, 1), (2, 32), (1 << 20, 1), (1 << 20, 32))
   var sketch = Sketch.new(Layout { array_bits: tier_bits * tiers, tier_bits, tiers }, 1)
-  for key in ["", "a", "b"] { add_partners(edit sketch, key, 1000) }
+  for key in ["", "a", "b"] { add_binary_partners(edit sketch, key, 1000) }
 
   if tier_bits == 2 {
     expect sketch.fill() > 0.0 and sketch.broadest().size <= 1

@@ -1,7 +1,7 @@
 // `add` glances at a key to decide whether to keep it, while `consider` keeps it without asking. A
 // glance that's wrong for one key in a few hundred only shows among thousands of them.
 import spread { Layout, Sketch }
-import ./streams { add_noise, add_partners, names }
+import ./helpers { add_binary_partners, add_noise, names }
 
 const trials = 2000
 
@@ -19,7 +19,7 @@ test "add misses no key that's clearly broader than the one that's listed" {
 
   // The third key makes the shortlist choose, and start turning keys away.
   var start = Sketch.new(Layout { array_bits, tier_bits: 64, tiers: 8 }, shortlist_size: 1)
-  for key in ["a", "b", "c"] { add_partners(edit start, key, early_partners) }
+  for key in ["a", "b", "c"] { add_binary_partners(edit start, key, early_partners) }
   add_noise(edit start, fill)
   :about(bar) = start.broadest()[0].spread else panic("the listed key has no estimate")
 
@@ -27,8 +27,8 @@ test "add misses no key that's clearly broader than the one that's listed" {
   for trial in 0..trials {
     var sketch = copy start
     key = "late {trial}"
-    add_partners(edit sketch, key, late_partners)
-    listed = names(sketch)
+    add_binary_partners(edit sketch, key, late_partners)
+    listed = names(sketch.broadest())
 
     sketch.consider(key)
     if sketch.broadest() is [entry]

@@ -1,13 +1,12 @@
 // An array that's too full to list any key gives no key a number.
 import spread { Layout, Sketch, Spread, Window }
-import ./streams { add_narrow_keys, add_range }
-import ./windows { counts, give, partners }
+import ./helpers { add_narrow_keys, add_text_partners, add_text_partners_at, counts, partners }
 
 const small = Layout { array_bits: 1 << 16 }
 
 test "a sketch that's shrunk too far gives no numbers" {
   var original = Sketch.new(Layout { array_bits: 1 << 22 })
-  add_range(edit original, "a", 0, 5000)
+  add_text_partners(edit original, "a", 0, 5000)
   add_narrow_keys(edit original, 0, 420_000)
   expect partners(original.estimate("a")) == 4942
 
@@ -23,7 +22,7 @@ test "a sketch that's shrunk too far gives no numbers" {
 
 test "a broad key has a number until the array is overfull" {
   var sketch = Sketch.new(small)
-  add_range(edit sketch, "big", 0, 1_000_000)
+  add_text_partners(edit sketch, "big", 0, 1_000_000)
   add_narrow_keys(edit sketch, 0, 330_000)
   expect sketch.fill().to_fixed(4) == "0.9935"
   expect partners(sketch.estimate("big")) == 1_518_066
@@ -37,7 +36,7 @@ test "a broad key has a number until the array is overfull" {
 test "each span of a window is overfull by its own bits" {
   var window = Window.new(small, period_length: 10, periods: 2, start: 10, shortlist_size: 5)
   for n in 0..420_000 { window.add("k{n}", "p0", 0) }
-  give(edit window, "a", 0, 5000, 10)
+  add_text_partners_at(edit window, "a", 0, 5000, 10)
 
   expect partners(window.estimate("a", span: 1)) == 5060
   expect counts(window.broadest(span: 1)) == [("a", 5060)]

@@ -3,23 +3,24 @@
 import bytes
 import bytes { Bytes }
 import spread { Layout, PeriodLength, Sketch, Window }
+import ./helpers {
+  add_binary_partners, add_text_partners, add_text_partners_at, counts, decoded, read_back,
+}
 import ./old_saves
-import ./streams { add_partners, add_range }
-import ./windows { counts, give, read_back }
 
 const tiny = Layout { array_bits: 100, tier_bits: 4, tiers: 3 }
 const one_portion = Layout { array_bits: 4096 }
 
 fn sample_sketch() -> Sketch {
   var sketch = Sketch.new(one_portion, shortlist_size: 5)
-  add_range(edit sketch, "a", 0, 100)
+  add_text_partners(edit sketch, "a", 0, 100)
   sketch
 }
 
 fn sample_window() -> Window {
   var window = Window.new(one_portion, 3600, periods: 3, start: 1_800_000_000, shortlist_size: 5)
-  give(edit window, "a", 0, 100, 1_799_996_400)
-  give(edit window, "b", 0, 200, 1_800_000_000)
+  add_text_partners_at(edit window, "a", 0, 100, 1_799_996_400)
+  add_text_partners_at(edit window, "b", 0, 200, 1_800_000_000)
   window
 }
 
@@ -37,10 +38,6 @@ fn tiny_window() -> Window {
   }
 
   window
-}
-
-fn decoded<T: Bytes<bytes.Anywhere>>(saved: [u8]) -> T {
-  bytes.try_decode<T>(saved) else panic("an undamaged save was refused")
 }
 
 // These two are written as unchecked saves are, but can hold what no sketch or window could.
@@ -63,7 +60,7 @@ fn unchecked_window(window: Window) -> UncheckedWindow { decoded(bytes.encode(wi
 
 test "a sketch reads back with the same bits and shortlist" (pairs: List<(u8, u8)>) {
   sketch = tiny_sketch(pairs, shortlist_size: each(0, 1, 2, 100))
-  restored = decoded<Sketch>(bytes.encode(sketch))
+  restored = read_back(sketch)
   expect restored.layout == sketch.layout and restored.fill() == sketch.fill()
   for at in 0..tiny.array_bits { expect restored.has_bit(at) == sketch.has_bit(at) }
   expect restored.shortlist_size() == sketch.shortlist_size()
@@ -247,7 +244,7 @@ test "no run of bad bytes turns any sketch or window into another" (
 test "a window that was half written over an earlier save is refused" {
   var window = sample_window()
   earlier = bytes.encode(window)
-  give(edit window, "a", 100, 110, 1_799_996_400)
+  add_text_partners_at(edit window, "a", 100, 110, 1_799_996_400)
   later = bytes.encode(window)
 
   (first, second) = each((earlier, later), (later, earlier))
@@ -298,7 +295,7 @@ test "damaged bytes, checked or not, are refused or give a window that works" {
 test "a sketch from the first release reads back, and its pairs have the bits that they'd get today" {
   var fresh = Sketch.new(Layout { array_bits: 700, tier_bits: 16, tiers: 4, seed: [7; 16] }, 2)
   for (key, partners) in [("anthem", 2000), ("ballad", 90), ("", 5)] {
-    add_partners(edit fresh, key, partners)
+    add_binary_partners(edit fresh, key, partners)
   }
 
   encoded = old_saves.first_release_sketch()
@@ -317,13 +314,13 @@ test "a sketch from the first release reads back, and its pairs have the bits th
 test "a sketch from the first release can be on either side of a merge with another size" {
   var merged = decoded<Sketch>(old_saves.first_release_sketch())
   var other = Sketch.new(Layout { ..merged.layout, array_bits: each(350, 2100) })
-  add_partners(edit other, "chorale", 30)
+  add_binary_partners(edit other, "chorale", 30)
   if other.layout.array_bits < merged.layout.array_bits { swap(edit merged, edit other) }
   merged.merge(other)
 
   var fresh = Sketch.new(merged.layout)
   for (key, partners) in [("anthem", 2000), ("ballad", 90), ("", 5), ("chorale", 30)] {
-    add_partners(edit fresh, key, partners)
+    add_binary_partners(edit fresh, key, partners)
   }
 
   for at in 0..fresh.layout.array_bits { expect merged.has_bit(at) == fresh.has_bit(at) }

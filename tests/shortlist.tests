@@ -1,7 +1,9 @@
 import random
 import spread { Estimate, Layout, Sketch }
-import ./streams { add_noise, add_partners, add_range, names, read_back }
-import ./windows { counts }
+import ./helpers {
+  add_binary_partners, add_noise, add_text_partners, counts, expect_no_broader_key_left_out, names,
+  read_back,
+}
 
 const layout = Layout { array_bits: 1 << 19, tier_bits: 64, tiers: 10 }
 
@@ -10,20 +12,20 @@ test "the broadest keys come first, and plays by one listener don't count" {
   expect sketch.broadest().is_empty()
 
   for (key, partners) in [("c", 100), ("a", 3000), ("d", 20), ("b", 500)] {
-    add_partners(edit sketch, key, partners)
+    add_binary_partners(edit sketch, key, partners)
   }
 
   for _ in 0..10_000 { sketch.add("lullaby", "ann") }
-  expect names(sketch) == ["a", "b", "c"]
+  expect names(sketch.broadest()) == ["a", "b", "c"]
 }
 
 test "saturated keys lead, in the order of their bytes" {
   var sketch = Sketch.new(Layout { ..layout, tiers: 2 })
   for (key, partners) in [("a", 100), ("z", 5000), ("y", 5000)] {
-    add_partners(edit sketch, key, partners)
+    add_binary_partners(edit sketch, key, partners)
   }
 
-  expect names(sketch) == ["y", "z", "a"]
+  expect names(sketch.broadest()) == ["y", "z", "a"]
   expect sketch.broadest()[1].spread is :saturated
 }
 
@@ -32,28 +34,28 @@ test "equal estimates go in the order of their bytes, which also decides who mak
   for key in ["é", "b", "ab", "z", "", "a", "B"] { sketch.add(key, "ann") }
 
   expect sketch.broadest().all(entry => entry.spread is :about(Estimate { partners: 1, .. }))
-  expect names(sketch) == ["", "B", "a", "ab"]
+  expect names(sketch.broadest()) == ["", "B", "a", "ab"]
 }
 
 test "on a list that's full of saturated keys, only another saturated key takes a place" {
   var sketch = Sketch.new(Layout { array_bits: 1 << 20, tier_bits: 16, tiers: 2 }, 1)
-  add_partners(edit sketch, "z", 5000)
-  expect names(sketch) == ["z"]
-  add_partners(edit sketch, "y", 5000)
-  expect names(sketch) == ["y"]
+  add_binary_partners(edit sketch, "z", 5000)
+  expect names(sketch.broadest()) == ["z"]
+  add_binary_partners(edit sketch, "y", 5000)
+  expect names(sketch.broadest()) == ["y"]
 
   // A third key causes a pruning, which finds the list full. From then on, `add` stops looking.
-  add_partners(edit sketch, "b", 20)
-  add_partners(edit sketch, "a", 5000)
-  expect names(sketch) == ["y"]
+  add_binary_partners(edit sketch, "b", 20)
+  add_binary_partners(edit sketch, "a", 5000)
+  expect names(sketch.broadest()) == ["y"]
 
   sketch.consider("a")
-  expect names(sketch) == ["a"]
+  expect names(sketch.broadest()) == ["a"]
 }
 
 test "a size of 0 turns the shortlist off" {
   var sketch = Sketch.new(layout, shortlist_size: 0)
-  add_partners(edit sketch, "hit", 1000)
+  add_binary_partners(edit sketch, "hit", 1000)
   expect sketch.broadest().is_empty()
   expect sketch.estimate("hit") is :about(_)
 }
@@ -61,7 +63,7 @@ test "a size of 0 turns the shortlist off" {
 test "a sketch with no shortlist passes on no keys" {
   wide = Layout { array_bits: 1 << 20 }
   var first = Sketch.new(wide, shortlist_size: 5), unlisted = Sketch.new(wide, shortlist_size: 0)
-  add_range(edit first, "a", 0, 1000)
+  add_text_partners(edit first, "a", 0, 1000)
   unlisted.merge(first)
   expect unlisted.broadest().is_empty()
   unlisted.consider("a")
@@ -78,15 +80,15 @@ test "a sketch with no shortlist passes on no keys" {
 
 test "noise alone lists nothing, and doesn't push out a key that has gone quiet" {
   var sketch = Sketch.new(Layout { ..layout, array_bits: 1 << 16 }, shortlist_size: 5)
-  add_partners(edit sketch, "early", 300)
+  add_binary_partners(edit sketch, "early", 300)
   add_noise(edit sketch, 0.3)
-  expect names(sketch) == ["early"]
+  expect names(sketch.broadest()) == ["early"]
 }
 
 // At this fill, noise sets all 4,096 bits of about one key in 200.
 test "a key that noise has saturated isn't listed" {
   var sketch = Sketch.new(Layout { array_bits: 1 << 20 }, shortlist_size: 10)
-  for key in 0..10 { add_partners(edit sketch, "broad {key}", 20_000) }
+  for key in 0..10 { add_binary_partners(edit sketch, "broad {key}", 20_000) }
   for key in 0..7_000_000 { sketch.add(u64(key).le_bytes(), "ann") }
 
   expect List.filled_by(2000, key => sketch.estimate(u64(key).le_bytes())).has(:saturated)
@@ -96,9 +98,9 @@ test "a key that noise has saturated isn't listed" {
 // Noise sets all 32 bits of one key in 12 million at a fill of 0.6, and one in 90,000 at 0.7.
 test "a saturated key is listed until noise could have saturated one of the others" {
   var sketch = Sketch.new(Layout { array_bits: 1 << 18, tier_bits: 16, tiers: 2 }, 3)
-  add_partners(edit sketch, "hit", 5000)
+  add_binary_partners(edit sketch, "hit", 5000)
   add_noise(edit sketch, 0.6)
-  expect names(sketch) == ["hit"]
+  expect names(sketch.broadest()) == ["hit"]
 
   add_noise(edit sketch, each(0.7, 0.9, 1.0))
   expect sketch.broadest().is_empty()
@@ -139,7 +141,7 @@ test "the broadest keys are found in any order of arrival" {
 
   var sketch = Sketch.new(layout, shortlist_size: 5)
   for (key, partner) in pairs { sketch.add("{key}", "{partner}") }
-  expect names(sketch).sorted() == ["0", "1", "2", "3", "4"]
+  expect names(sketch.broadest()).sorted() == ["0", "1", "2", "3", "4"]
 }
 
 type Key = u8 where it < 12
@@ -147,14 +149,13 @@ type Capacity = Int where 0 <= it <= 4
 
 test "each entry has its key's present estimate" (bursts: List<(Key, u8)>, size: Capacity) {
   var sketch = Sketch.new(Layout { array_bits: 2000, tier_bits: 8, tiers: 4 }, size)
-  for (key, partners) in bursts { add_partners(edit sketch, "{key}", partners) }
+  for (key, partners) in bursts { add_binary_partners(edit sketch, "{key}", partners) }
 
   entries = sketch.broadest()
   expect entries.size <= size
   for entry in entries { expect entry.spread == sketch.estimate(entry.key) }
 }
 
-// The plain version of a shortlist remembers every key, and estimates them all at the end.
 test "no key that's left out is clearly broader than one that's listed" {
   var rng = random.new(each(1, 2, 3))
   var sketch = Sketch.new(Layout { ..layout, tiers: each(5, 10) }, shortlist_size: each(1, 10))
@@ -168,58 +169,53 @@ test "no key that's left out is clearly broader than one that's listed" {
   rng.shuffle(edit pairs)
   for (key, partner) in pairs { sketch.add("{key}", "{partner}") }
 
-  listed = names(sketch)
-  expect listed.size == sketch.shortlist_size()
-  :about(bar) = sketch.broadest()[listed.size - 1].spread else panic("the last has no estimate")
-  for key in 0..200 {
-    if not listed.has("{key}") and sketch.estimate("{key}") is :about(estimate) {
-      expect F64(estimate.partners - bar.partners) < bar.standard_error
-    }
-  }
+  entries = sketch.broadest()
+  expect entries.size == sketch.shortlist_size()
+  expect_no_broader_key_left_out(entries, keys: 200, margin: 1.0, key => sketch.estimate(key))
 }
 
 // All three of this key's partners fall in high tiers, so its first four tiers are empty.
 test "a key with three partners takes the place of a key with one" {
   var sketch = Sketch.new(Layout { array_bits: 1 << 26 }, shortlist_size: 1)
-  for key in ["a", "b", "c"] { add_partners(edit sketch, key, 1) }
-  add_partners(edit sketch, "song 3542", 3)
+  for key in ["a", "b", "c"] { add_binary_partners(edit sketch, key, 1) }
+  add_binary_partners(edit sketch, "song 3542", 3)
 
   expect sketch.estimate("song 3542") is :about(Estimate { partners: 3, .. })
-  expect names(sketch) == ["song 3542"]
+  expect names(sketch.broadest()) == ["song 3542"]
 }
 
 test "a latecomer gets onto a list that has long been full" {
   var sketch = Sketch.new(layout, shortlist_size: 3)
-  for key in 0..50 { add_partners(edit sketch, "{key}", 1000) }
-  add_partners(edit sketch, "late", 2000)
-  expect names(sketch)[0] == "late"
+  for key in 0..50 { add_binary_partners(edit sketch, "{key}", 1000) }
+  add_binary_partners(edit sketch, "late", 2000)
+  expect names(sketch.broadest())[0] == "late"
 }
 
 test "a merge ranks both sketches' keys by their partners in both streams" {
   var east = Sketch.new(layout, shortlist_size: 2), west = Sketch.new(layout, shortlist_size: 5)
-  add_partners(edit east, "eastern", 900)
-  add_partners(edit west, "western", 1400)
-  for key in 0..8 { add_partners(edit west, "minor {key}", 200) }
+  add_binary_partners(edit east, "eastern", 900)
+  add_binary_partners(edit west, "western", 1400)
+  for key in 0..8 { add_binary_partners(edit west, "minor {key}", 200) }
   for n in 0..1000 {
     east.add("both", "east {n}")
     west.add("both", "west {n}")
   }
 
   east.merge(west)
-  expect names(east) == ["both", "western"]
+  expect names(east.broadest()) == ["both", "western"]
 }
 
 test "a key that is broad only after a merge is listed once it's considered" {
   var total = Sketch.new(layout, shortlist_size: 1)
   for site in 0..10 {
     var part = Sketch.new(layout, shortlist_size: 1)
-    for key in 0..3 { add_partners(edit part, "local {site} {key}", 500) }
+    for key in 0..3 { add_binary_partners(edit part, "local {site} {key}", 500) }
     for n in 0..150 { part.add("everywhere", "{site} {n}") }
     total.merge(part)
   }
 
-  expect names(total) != ["everywhere"]
+  expect names(total.broadest()) != ["everywhere"]
   total.consider("everywhere")
   total.consider("never added")
-  expect names(total) == ["everywhere"]
+  expect names(total.broadest()) == ["everywhere"]
 }

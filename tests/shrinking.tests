@@ -1,23 +1,21 @@
-// Merges that take in a larger array. Partner n is the text "pn".
+// Merges that take in a larger array.
 import bytes
 import spread { DifferentLayouts, DifferentWindows, Layout, Sketch, Window }
-import ./streams { add_range, read_back }
-import ./windows
-import ./windows { counts, give, partners }
+import ./helpers { add_text_partners, add_text_partners_at, counts, partners, read_back }
 
 const small = Layout { array_bits: 1 << 20 }
 const large = Layout { array_bits: 1 << 22 }
 
 fn first_site() -> Sketch {
   var sketch = Sketch.new(small, shortlist_size: 5)
-  add_range(edit sketch, "a", 0, 1000)
+  add_text_partners(edit sketch, "a", 0, 1000)
   sketch
 }
 
 fn second_site(layout: Layout = large) -> Sketch {
   var sketch = Sketch.new(layout, shortlist_size: 5)
-  add_range(edit sketch, "a", 500, 1500)
-  add_range(edit sketch, "b", 0, 300)
+  add_text_partners(edit sketch, "a", 500, 1500)
+  add_text_partners(edit sketch, "b", 0, 300)
   sketch
 }
 
@@ -57,7 +55,7 @@ test "a larger array is refused for just the settings that are in the way" {
 test "a saved sketch is shrunk, saved again and added to" {
   var original = Sketch.new(Layout { array_bits: 12_000_000 }, shortlist_size: 5)
   for (key, end) in [("a", 3000), ("b", 2000), ("c", 1000)] {
-    add_range(edit original, key, 0, end)
+    add_text_partners(edit original, key, 0, end)
   }
 
   var shrunk = Sketch.new(Layout { array_bits: 1_000_000 }, shortlist_size: 2)
@@ -67,13 +65,13 @@ test "a saved sketch is shrunk, saved again and added to" {
   expect bytes.encode(shrunk).size < 130_000
 
   shrunk = read_back(shrunk)
-  add_range(edit shrunk, "c", 1000, 6000)
+  add_text_partners(edit shrunk, "c", 1000, 6000)
   expect counts(shrunk.broadest()) == [("c", 6099), ("a", 2942)]
 }
 
 test "a sketch that's shrunk too far is overfull" {
   var original = Sketch.new(large, shortlist_size: 5)
-  add_range(edit original, "b", 0, 100)
+  add_text_partners(edit original, "b", 0, 100)
   for n in 0..100_000 { original.add("k{n}", "p0") }
   expect partners(original.estimate("b")) == 96
 
@@ -85,7 +83,7 @@ test "a sketch that's shrunk too far is overfull" {
 
 test "two sizes that refuse each other meet in a third" {
   var first = Sketch.new(Layout { array_bits: 3_000_000 }, shortlist_size: 5)
-  add_range(edit first, "a", 0, 1000)
+  add_text_partners(edit first, "a", 0, 1000)
   var second = second_site(Layout { array_bits: 2_000_000 })
   expect first.merge(second) fails DifferentLayouts { array_bits: some(:smaller), .. }
   expect second.merge(first) fails DifferentLayouts { array_bits: some(:not_a_multiple), .. }
@@ -104,8 +102,8 @@ fn shrunk_to(array_bits: Int, original: Sketch) -> Sketch {
 
 test "shrinking by steps is the same as shrinking at once, and merging a copy changes nothing" {
   var original = Sketch.new(large, shortlist_size: 5)
-  add_range(edit original, "a", 0, 2000)
-  add_range(edit original, "b", 0, 500)
+  add_text_partners(edit original, "a", 0, 2000)
+  add_text_partners(edit original, "b", 0, 500)
   at_once = shrunk_to(1 << 16, original)
   expect at_once.fill() == 1226.0 / F64(1 << 16)
   expect counts(at_once.broadest()) == [("a", 2057), ("b", 482)]
@@ -118,23 +116,21 @@ test "shrinking by steps is the same as shrinking at once, and merging a copy ch
 
 fn first_window() -> Window {
   var window = Window.new(small, period_length: 10, periods: 3, start: 50, shortlist_size: 5)
-  give(edit window, "x", 0, 1000, 40)
-  give(edit window, "y", 0, 1000, 50)
+  add_text_partners_at(edit window, "x", 0, 1000, 40)
+  add_text_partners_at(edit window, "y", 0, 1000, 50)
   window
 }
 
 fn second_window(array_bits: Int = 1 << 23, period_length: Int = 10, periods: Int = 3) -> Window {
   var window = Window.new(Layout { array_bits }, period_length, periods, 70, shortlist_size: 5)
-  give(edit window, "z", 0, 300, 60)
-  give(edit window, "y", 500, 1500, 70)
+  add_text_partners_at(edit window, "z", 0, 300, 60)
+  add_text_partners_at(edit window, "y", 500, 1500, 70)
   window
 }
 
 test "a window takes in another's larger array, at the later period" {
   var first = first_window(), second = second_window()
-  if each(false, true) {
-    (first, second) = (windows.read_back(first), windows.read_back(second))
-  }
+  if each(false, true) { (first, second) = (read_back(first), read_back(second)) }
 
   first.merge(second)
   expect first.layout == small and first.current_period == 7
@@ -177,9 +173,9 @@ test "a window with a larger array is refused for just the setting that's in the
 
 test "a window that's shrunk into a later one keeps just the pairs that are live there" {
   var original = Window.new(large, period_length: 10, periods: 3, start: 20, shortlist_size: 5)
-  give(edit original, "x", 0, 900, 0)
-  give(edit original, "y", 0, 600, 10)
-  give(edit original, "z", 0, 300, 20)
+  add_text_partners_at(edit original, "x", 0, 900, 0)
+  add_text_partners_at(edit original, "y", 0, 600, 10)
+  add_text_partners_at(edit original, "z", 0, 300, 20)
 
   var later = Window.new(small, period_length: 10, periods: 3, start: 30, shortlist_size: 5)
   later.merge(original)

@@ -2,7 +2,7 @@
 // each question.
 import random
 import spread { Layout, NotLive, Sketch, Window }
-import ./windows { listed, read_back }
+import ./helpers { expect_no_broader_key_left_out, names, read_back }
 
 const period_length = 10
 
@@ -98,7 +98,7 @@ test "every span agrees with a new sketch of its pairs, after any steps" (
         expect window.estimate("{key}", span) == sketch.estimate("{key}")
       }
 
-      for key in listed(window, span) { expect pairs.any(pair => pair.key == key) }
+      for key in names(window.broadest(span)) { expect pairs.any(pair => pair.key == key) }
     }
   }
 }
@@ -137,14 +137,11 @@ test "in no span is a key that's left out clearly broader than one that's listed
     }
 
     for span in 1..=4 {
-      names = listed(window, span)
-      expect names.size == size
-      :about(bar) = window.broadest(span)[size - 1].spread else panic("the last has no estimate")
-      for key in 0..40 {
-        if not names.has("{key}") and window.estimate("{key}", span) is :about(estimate) {
-          expect F64(estimate.partners - bar.partners) < 3.0 * bar.standard_error
-        }
-      }
+      entries = window.broadest(span)
+      expect entries.size == size
+      expect_no_broader_key_left_out(entries, keys: 40, margin: 3.0, key => {
+        window.estimate(key, span)
+      })
     }
   }
 }

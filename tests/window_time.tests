@@ -2,8 +2,7 @@
 import sim
 import spread { Layout, Sketch, Window }
 import tasks
-import ./streams { names }
-import ./windows { give, listed, partners, plain_sketch, roomy, window_at }
+import ./helpers { add_text_partners_at, names, partners, plain_sketch, roomy, window_at }
 
 const tiny = Layout { array_bits: 100, tier_bits: 4, tiers: 3 }
 
@@ -43,12 +42,12 @@ test "a refused pair says why" {
 
 test "each span answers as a plain sketch of its periods does" {
   var window = window_at(10)
-  give(edit window, "a", 0, 1000, 0)
-  give(edit window, "a", 500, 1500, 10)
+  add_text_partners_at(edit window, "a", 0, 1000, 0)
+  add_text_partners_at(edit window, "a", 500, 1500, 10)
 
   (span, sketch) = each((1, plain_sketch("a", 500, 1500)), (2, plain_sketch("a", 0, 1500)))
   expect window.estimate("a", span) == sketch.estimate("a")
-  expect window.broadest(span) == sketch.broadest() and listed(window, span) == ["a"]
+  expect window.broadest(span) == sketch.broadest() and names(window.broadest(span)) == ["a"]
   expect window.fill(span) == sketch.fill()
   expect window.to_sketch(span) == sketch
 }
@@ -76,9 +75,9 @@ test "a move forgets the periods that stop being live, and never goes back" {
 
 fn window_with_repeats() -> Window {
   var window = window_at(0)
-  give(edit window, "a", 0, 1000, 0)
+  add_text_partners_at(edit window, "a", 0, 1000, 0)
   window.move_to(10)
-  give(edit window, "a", 500, 1500, 10)
+  add_text_partners_at(edit window, "a", 500, 1500, 10)
   window
 }
 
@@ -88,7 +87,7 @@ test "a pair that's seen in several periods counts once, until the last of them 
   expect partners(window.estimate("a", span: 1)) == 972
 
   before = copy window
-  give(edit window, "a", 500, 1500, 0)
+  add_text_partners_at(edit window, "a", 500, 1500, 0)
   expect window == before
 
   window.move_to(30)
@@ -102,7 +101,7 @@ test "a pair that's seen in several periods counts once, until the last of them 
 
 test "a sketch that's taken out and its window don't affect each other" {
   var window = window_with_repeats(), sketch = window.to_sketch(span: 1)
-  expect partners(sketch.estimate("a")) == 972 and names(sketch) == ["a"]
+  expect partners(sketch.estimate("a")) == 972 and names(sketch.broadest()) == ["a"]
 
   sketch.merge(plain_sketch("a", 0, 500))
   expect partners(sketch.estimate("a")) == 1517
