@@ -15,7 +15,7 @@ pub type Spread =
   // All of the key's bits are set, so they put no upper limit on its partners.
   | saturated
 
-  // The key's bits look like those of a key that was never added, or the array is too full to tell.
+  // The key's bits look like those of a key that was never added, or the array is overfull.
   | indistinguishable
 
 pub data Estimate { partners: Size, standard_error: F64 }
@@ -32,10 +32,6 @@ Spread is Shown {
     }
   }
 }
-
-// Evidence is the log of a likelihood ratio, in which s standard deviations are worth s * s / 2. So
-// this is three of them, which noise reaches for about one key in 700.
-internal const usual_evidence = 4.5
 
 // No layout that leaves a bit clear can give an estimate this large. The slowest rate is 2^-51, and
 // a tier of 2^20 bits is expected to be full by the time that n * rate reaches 16.
@@ -98,6 +94,7 @@ internal fn rate_of(layout: Layout, tier: Size) -> F64 {
 }
 
 // Gives a number only if the bits hold at least this much evidence that the key has partners.
+// evidence.stet says how much to ask for.
 internal fn Reading.spread(self, min_evidence: F64) -> Spread {
   claim (result is :saturated) == @is_saturated()
   claim if result is :about(estimate) { estimate.partners >= 1 }

@@ -4,10 +4,12 @@
 // many candidates gather as it will report, and then estimates them all and drops the narrower
 // half. That costs two estimates for each key that gets in, and nothing for one that's in already.
 import ./bit_array { BitArray }
+import ./evidence
+import ./evidence { is_overfull, spread_of }
 import ./gate { Gate }
 import ./layout { Layout, Portion, Slot }
 import ./reading
-import ./reading { Reading, Spread }
+import ./reading { Spread }
 
 pub data Entry { key: List<u8>, spread: Spread }
 
@@ -76,8 +78,8 @@ internal fn Shortlist.offer_if_saturated(
   claim every other in old @candidates { @accounts_for(layout, bits, other) }
   claim every kept in @candidates { kept == key or (old @candidates).has(kept) }
 
-  // An array that's too full lists nothing, and its clear bits take long to find.
-  if not @gate.samples(slot) or @candidates.has(key) or is_too_full(layout, bits) { return }
+  // An overfull array lists nothing, and its clear bits take long to find.
+  if not @gate.samples(slot) or @candidates.has(key) or is_overfull(layout, bits) { return }
   if reading.has_no_zeros(layout, bits, portion) { @admit(layout, bits, key) }
 }
 
@@ -125,7 +127,7 @@ fn Shortlist.prune(edit self, layout: Layout, bits: BitArray) {
     if (old self).accounts_for(layout, bits, key) { @accounts_for(layout, bits, key) }
   }
 
-  var kept = ranked(@candidates, layout, bits, 0.0)
+  var kept = ranked(@candidates, layout, bits, evidence.needed_to(:be_ranked, bits))
   spec all = kept
   kept.truncate(@capacity)
   @candidates.clear()
@@ -155,29 +157,11 @@ fn Shortlist.prune(edit self, layout: Layout, bits: BitArray) {
 internal fn Shortlist.broadest(self, layout: Layout, bits: BitArray) -> List<Entry> {
   require bits.size == layout.array_bits
 
-  if is_too_full(layout, bits) { return [] }
-  var entries = ranked(@candidates, layout, bits, evidence_to_be_listed(bits))
+  if is_overfull(layout, bits) { return [] }
+  var entries = ranked(@candidates, layout, bits, evidence.needed_to(:be_listed, bits))
   entries.retain(entry => entry.spread is not :indistinguishable)
   entries.truncate(@capacity)
   entries
-}
-
-// The luckiest of millions of narrow keys is well over three standard deviations above the noise,
-// and it's just the key that a shortlist would pick. Noise gives a key evidence of e with a chance
-// of under exp(-e), and there are about as many keys as set bits at most. So with this much, it
-// seldom gets any of them listed. It does so more often in a nearly empty array, where a narrow
-// key's own few bits are a good part of the evidence.
-fn evidence_to_be_listed(bits: BitArray) -> F64 {
-  claim result >= reading.usual_evidence
-
-  F64(bits.ones).log1p().max_ignoring_nan(reading.usual_evidence)
-}
-
-// A saturated key has the most evidence that any key can have, as noise sets each of its bits with
-// a chance equal to the fill. Once even that isn't enough, the saturated keys may all be narrow
-// ones.
-internal fn is_too_full(layout: Layout, bits: BitArray) -> Bool {
-  -F64(layout.tiers * layout.tier_bits) * bits.fill().ln() < evidence_to_be_listed(bits)
 }
 
 // Estimates each key, and puts the broadest first. Ties go by the keys' bytes.
@@ -216,25 +200,10 @@ fn ranked(keys: Set<List<u8>>, layout: Layout, bits: BitArray, min_evidence: F64
   entries
 }
 
-fn spread_of(layout: Layout, bits: BitArray, key: [u8], min_evidence: F64) -> Spread {
-  require bits.size == layout.array_bits
-
-  claim never panics
-  claim terminates
-
-  Reading.of(layout, bits, layout.portion_of(key)).spread(min_evidence)
-}
-
 table breadth(spread: Spread) -> Int {
   :saturated         => Int.max_value()
   :about(estimate)   => estimate.partners
   :indistinguishable => 0
-}
-
-// Whether a key has the evidence that it needs to be listed.
-pub spec fn stands_out(layout: Layout, bits: BitArray, key: [u8]) -> Bool {
-  not is_too_full(layout, bits)
-    and spread_of(layout, bits, key, evidence_to_be_listed(bits)) is not :indistinguishable
 }
 
 // A key is a candidate, or else there are enough candidates that are as broad to fill the list.
@@ -248,7 +217,7 @@ pub spec fn Shortlist.accounts_for(self, layout: Layout, bits: BitArray, key: [u
 // This goes by the likeliest number of partners, even for a key that is still lost in the noise. It
 // doesn't use `breadth`, so that a slip there can't change it too.
 spec fn breadth_of(layout: Layout, bits: BitArray, key: [u8]) -> Int {
-  match spread_of(layout, bits, key, 0.0) {
+  match evidence.likeliest_spread(layout, bits, key) {
     :indistinguishable => 0
     :about(estimate) => estimate.partners
     :saturated => Int.max_value()
@@ -263,20 +232,6 @@ pub spec fn comes_before(first: Entry, second: Entry) -> Bool {
     (:about(a), :about(b)) =>
       a.partners > b.partners or (a.partners == b.partners and first.key < second.key)
     else => false
-  }
-}
-
-// The shortlist asks for more evidence than `estimate`, but gives the same answer when it has that.
-internal proof fn listing_agrees(layout: Layout, bits: BitArray, keys: Set<List<u8>>) {
-  require bits.size == layout.array_bits
-
-  spec strict = evidence_to_be_listed(bits)
-  spec usual = reading.usual_evidence
-
-  claim every key in keys {
-    if stands_out(layout, bits, key) {
-      identical(spread_of(layout, bits, key, strict), spread_of(layout, bits, key, usual))
-    }
   }
 }
 

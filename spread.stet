@@ -10,9 +10,9 @@ import bytes { Bytes }
 import ./bit_array
 import ./bit_array { BitArray }
 import ./checksum { Checksum }
+import ./evidence
 import ./layout
 import ./reading
-import ./reading { Reading }
 import ./shortlist
 import ./shortlist { Shortlist }
 import ./window
@@ -70,16 +70,14 @@ pub fn Sketch.add(edit self, key: [u8], partner: [u8]) {
   }
 }
 
-// Estimates how many distinct partners a key has. It reads all of the key's bits. An array that's
-// too full to list any key gives no key a number.
+// Estimates how many distinct partners a key has. It reads all of the key's bits. An overfull
+// array gives no key a number.
 pub fn Sketch.estimate(self, key: [u8]) -> Spread {
   claim (result is :saturated) == @is_saturated(key)
   claim if result is :about(estimate) { estimate.partners >= 1 }
   claim if @is_overfull() { result is not :about(_) }
 
-  spread = Reading.of(@layout, @bits, @layout.portion_of(key)).spread(reading.usual_evidence)
-  if spread is :about(_) and shortlist.is_too_full(@layout, @bits) { return :indistinguishable }
-  spread
+  evidence.estimate_of(@layout, @bits, key)
 }
 
 // Returns the keys with the most partners, broadest first, each with a fresh estimate. Saturated
@@ -107,7 +105,7 @@ pub fn Sketch.broadest(self) -> List<Entry> {
     }
   }
 
-  proof shortlist.listing_agrees(@layout, @bits, @shortlist.candidates)
+  proof evidence.listing_agrees(@layout, @bits, @shortlist.candidates)
   @shortlist.broadest(@layout, @bits)
 }
 
@@ -119,7 +117,7 @@ pub spec fn Sketch.is_saturated(self, key: [u8]) -> Bool {
 }
 
 // Whether the array is so full that noise is likely to saturate a key.
-pub spec fn Sketch.is_overfull(self) -> Bool { shortlist.is_too_full(@layout, @bits) }
+pub spec fn Sketch.is_overfull(self) -> Bool { evidence.is_overfull(@layout, @bits) }
 
 // Whether the sketch remembers a key, which it has to in order to list it.
 pub spec fn Sketch.is_keeping(self, key: [u8]) -> Bool { @shortlist.candidates.has(key) }
@@ -131,7 +129,7 @@ pub spec fn Sketch.accounts_for(self, key: [u8]) -> Bool {
 }
 
 // Whether a key is far enough above the noise to be listed.
-pub spec fn Sketch.stands_out(self, key: [u8]) -> Bool { shortlist.stands_out(@layout, @bits, key) }
+pub spec fn Sketch.stands_out(self, key: [u8]) -> Bool { evidence.stands_out(@layout, @bits, key) }
 
 // Adds all the pairs that `other` has seen. Its array may be a whole multiple of this one's size,
 // so merging into a new sketch shrinks it. The shortlist keeps its size, and chooses among the keys

@@ -1,4 +1,4 @@
-// An array that's too full to list any key gives no key a number.
+// An overfull array lists no key, and gives no key a number.
 import spread { Layout, Sketch, Spread, Window }
 import ./helpers { add_narrow_keys, add_text_partners, add_text_partners_at, counts, partners }
 
