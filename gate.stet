@@ -1,9 +1,13 @@
 // Turns away, cheaply, the keys that have no chance of making the shortlist.
 //
-// Most new pairs belong to such keys, and estimating one takes thousands of scattered reads. The
-// gate is set by the bar, which is the estimate of the narrowest key that the shortlist last kept.
-// It ignores most pairs. For the rest it reads the key's tiers, the most telling first, and usually
-// knows after one or two that the key is below the bar.
+// Most pairs belong to such keys, and estimating one takes thousands of scattered reads. So the
+// gate watches only some pairs, and just those lead to a look at their key. There are two ways in:
+//
+// - A pair sets a *new bit*, and its key has reached the bar. That's the estimate of the narrowest
+//   key that the shortlist last kept. A look reads the key's tiers, the most telling first, and
+//   usually knows after one or two that the key is below the bar.
+// - A pair falls on an *old bit*, which was set already, and its key is saturated. Such a key has
+//   no other pairs. A look reads the key's bits until it finds a clear one.
 import ./bit_array { BitArray }
 import ./layout { Layout, Portion, Slot }
 import ./reading {
@@ -23,9 +27,20 @@ const slack_bits = 2.0
 // A gate expires once this share of the bits that were clear when it was made have been set.
 const lifetime = 0.25
 
-internal type Gate = open | closed | screening(Screen)
+// A gate isn't saved, but `stet accept` records its type with a Sketch's, in callers' projects too.
+// If a case is added or renamed, their builds stop until they vouch for the change.
+internal type Gate =
+  // Any key may get in, as there's no bar yet, or it's lost in the noise or out of date.
+  | open
 
-// Only pairs in the first watched tier or above lead to a look.
+  // The list has no place that a pair could win, so none is watched. Either it's off and has no
+  // places (`Shortlist.new`), or saturated keys hold them all (`Gate.at`).
+  | closed
+
+  // A key has to reach the bar, or be saturated.
+  | screening(Screen)
+
+// Only new bits in the first watched tier or above lead to a look.
 data Screen { first_watched_tier: Size, checks: List<Check>, max_fill: F64 }
 
 // A key's score is the slope of its likelihood at the bar, over the tiers read so far. With all of
@@ -34,6 +49,7 @@ data Check { tier: Size, rate: F64, chance_set: F64, min_score: F64 = 0.0 }
 
 internal fn Gate.at(bar: Spread, layout: Layout, fill: F64) -> Gate {
   claim result.fits(layout)
+  claim (result is :closed) == (bar is :saturated)
 
   match bar {
     :indistinguishable => :open
@@ -86,8 +102,8 @@ internal fn Gate.has_expired(self, bits: BitArray) -> Bool {
   self is :screening(screen) and bits.fill() > screen.max_fill
 }
 
-// Whether to look at a key that has just set this slot.
-internal fn Gate.watches(self, slot: Slot) -> Bool {
+// Whether to look at a key whose pair has just set this slot.
+internal fn Gate.watches_new_bit(self, slot: Slot) -> Bool {
   match self {
     :open => true
     :closed => false
@@ -95,9 +111,11 @@ internal fn Gate.watches(self, slot: Slot) -> Bool {
   }
 }
 
-// Whether to look at a key whose pair fell on this slot and found it set, as all of a saturated
-// key's pairs do. That's one pair in `tier_bits`, since a look can read a whole tier or more.
-internal fn Gate.samples(self, slot: Slot) -> Bool { slot.index == 0 and self is not :closed }
+// Whether to look at a key whose pair found this slot set already. That's one pair in `tier_bits`,
+// since a look can read a whole tier or more.
+internal fn Gate.watches_old_bit(self, slot: Slot) -> Bool {
+  slot.index == 0 and self is not :closed
+}
 
 // Whether a key has reached the bar.
 internal fn Gate.passes(self, layout: Layout, bits: BitArray, portion: Portion) -> Bool {

@@ -1,12 +1,12 @@
 const small = Layout { array_bits: 1 << 17, tier_bits: 64, tiers: 10 }
 
-// Fills a key's portion, and returns how many of its pairs the gate watched.
+// Fills a key's portion, and returns how many of its new bits the gate watched.
 fn grow(edit bits: BitArray, gate: Gate, key: Str, partners: Int) -> Int {
   portion = small.portion_of(key)
   var looks = 0
   for partner in 0..partners {
     slot = small.slot_of(portion, u64(partner).le_bytes())
-    if bits.set(small.position(portion, slot)) and gate.watches(slot) { looks += 1 }
+    if bits.set(small.position(portion, slot)) and gate.watches_new_bit(slot) { looks += 1 }
   }
 
   looks
@@ -50,9 +50,9 @@ test "one tier is enough to turn away a key that is far below the bar" {
   }
 }
 
-test "a bar that's known exactly has every pair watched" {
+test "a bar that's known exactly has every new bit watched" {
   gate = Gate.at(:about(Estimate { partners: 2, standard_error: 0.0 }), small, 1e-9)
-  expect gate.watches(Slot { tier: 0, index: 0 })
+  expect gate.watches_new_bit(Slot { tier: 0, index: 0 })
 }
 
 test "a gate expires when a quarter of the clear bits have been set" {
@@ -70,11 +70,11 @@ test "a gate expires when a quarter of the clear bits have been set" {
 expect Gate.at(:indistinguishable, small, 0.5) is :open
 expect Gate.at(:saturated, small, 0.5) is :closed
 
-test "one pair in `tier_bits` that sets no bit leads to a look, unless the gate is closed" {
+test "one pair in `tier_bits` on an old bit leads to a look, unless the gate is closed" {
   bar = Spread.about(Estimate { partners: 1000, standard_error: 80.0 })
   (gate, expected) = each((Gate.open, 1), (Gate.at(bar, small, 0.1), 1), (Gate.closed, 0))
   for tier in 0..small.tiers {
     slots = List.filled_by(small.tier_bits, index => Slot { tier, index })
-    expect slots.count(slot => gate.samples(slot)) == expected
+    expect slots.count(slot => gate.watches_old_bit(slot)) == expected
   }
 }

@@ -7,7 +7,7 @@ pub data Pair { key: List<u8>, partner: List<u8> }
 
 // Adding a pair again changes no bit, whatever was added in between. Unless its key is saturated,
 // it changes nothing at all.
-pub fn repeat_changes_nothing(take sketch: Sketch, pair: Pair, between: [Pair]) -> ProofOnly<Bool> {
+pub fn repeat_changes_no_bit(take sketch: Sketch, pair: Pair, between: [Pair]) -> ProofOnly<Bool> {
   claim result
 
   sketch.add(pair.key, pair.partner)

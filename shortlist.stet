@@ -24,6 +24,8 @@ internal type Shortlist {
   claim @gate is :open or @candidates.size >= @capacity
 
 internal fn Shortlist.new(capacity: Size) -> Shortlist {
+  claim (result.gate is :closed) == (capacity == 0)
+
   Shortlist { capacity, candidates: Set(), gate: if capacity == 0 { :closed } else { :open } }
 }
 
@@ -37,7 +39,7 @@ internal fn Shortlist.from_candidates(
 }
 
 // Takes note of a key that has just set a slot, and admits it if it may be broad enough.
-internal fn Shortlist.offer(
+internal fn Shortlist.offer_on_new_bit(
   edit self,
   layout: Layout,
   bits: BitArray,
@@ -55,14 +57,16 @@ internal fn Shortlist.offer(
 
   // An open gate soon leads to a pruning, which sets a new one.
   if @gate.has_expired(bits) { @gate = :open }
-  if @gate.watches(slot) and not @candidates.has(key) and @gate.passes(layout, bits, portion) {
+  if @gate.watches_new_bit(slot)
+      and not @candidates.has(key)
+      and @gate.passes(layout, bits, portion) {
     @admit(layout, bits, key)
   }
 }
 
 // Takes note of a key whose slot was set already, and may admit it if it's saturated. Such a key
-// never sets a new bit, so `offer` can't notice it.
-internal fn Shortlist.offer_if_saturated(
+// never sets a new bit, so this is the only way that its pairs can get it noticed.
+internal fn Shortlist.offer_on_old_bit(
   edit self,
   layout: Layout,
   bits: BitArray,
@@ -79,7 +83,7 @@ internal fn Shortlist.offer_if_saturated(
   claim every kept in @candidates { kept == key or (old @candidates).has(kept) }
 
   // An overfull array lists nothing, and its clear bits take long to find.
-  if not @gate.samples(slot) or @candidates.has(key) or is_overfull(layout, bits) { return }
+  if not @gate.watches_old_bit(slot) or @candidates.has(key) or is_overfull(layout, bits) { return }
   if reading.has_no_zeros(layout, bits, portion) { @admit(layout, bits, key) }
 }
 

@@ -64,9 +64,9 @@ pub fn Sketch.add(edit self, key: [u8], partner: [u8]) {
   portion = @layout.portion_of(key)
   slot = @layout.slot_of(portion, partner)
   if @bits.set(@layout.position(portion, slot)) {
-    @shortlist.offer(@layout, @bits, key, portion, slot)
+    @shortlist.offer_on_new_bit(@layout, @bits, key, portion, slot)
   } else {
-    @shortlist.offer_if_saturated(@layout, @bits, key, portion, slot)
+    @shortlist.offer_on_old_bit(@layout, @bits, key, portion, slot)
   }
 }
 

@@ -155,3 +155,47 @@ test "asking for a bit beyond the array panics, even within the last word" {
   at = each(100, 127)
   expect tasks.isolated(() => sketch.has_bit(at)) fails tasks.StopReport { .. }
 }
+
+// A look costs at most one estimate, and each key that's let in costs two at a later pruning.
+data Work { new_bit_looks: Int = 0, old_bit_looks: Int = 0, admissions: Int = 0 }
+
+// Adds pairs to a real sketch, and counts the work for keys that it wasn't keeping.
+fn work_for(pairs: [(Int, Int)], shortlist_size: Size) -> Work {
+  roomy = Layout { array_bits: 1 << 22, tier_bits: 64, tiers: 10 }
+  var sketch = Sketch.new(roomy, shortlist_size), work = Work {}
+  for (key_number, partner_number) in pairs {
+    (key, partner) = (u64(key_number).le_bytes(), u64(partner_number).le_bytes())
+    gate = sketch.shortlist.gate
+    was_kept = sketch.shortlist.candidates.has(key)
+    ones = sketch.bits.ones
+    sketch.add(key, partner)
+    if was_kept { continue }
+
+    slot = roomy.slot_of(roomy.portion_of(key), partner)
+    is_new = sketch.bits.ones > ones
+    new_bit_look = is_new and (gate.watches_new_bit(slot) or gate.has_expired(sketch.bits))
+    old_bit_look = not is_new and gate.watches_old_bit(slot)
+    is_kept = sketch.shortlist.candidates.has(key)
+    expect new_bit_look or not is_kept  // None of these keys is saturated.
+    work.new_bit_looks += Int(new_bit_look)
+    work.old_bit_looks += Int(old_bit_look)
+    work.admissions += Int(is_kept)
+  }
+
+  work
+}
+
+// These count work and not time, so that a slower gate fails them on any machine.
+test "behind a few broad keys, narrow ones cost next to nothing" {
+  broad = List.filled_by(50_000, n => (n / 5000, n % 5000))
+  narrow = List.filled_by(100_000, n => (10 + n, 0))
+  work = work_for(broad + narrow, 4)
+  expect work.new_bit_looks + work.old_bit_looks < 2000
+  expect work.admissions <= 12
+}
+
+test "keys that grow side by side are looked at often, but seldom let in" {
+  work = work_for(List.filled_by(200_000, n => (n % 1000, n / 1000)), 10)
+  expect work.new_bit_looks + work.old_bit_looks < 130_000
+  expect work.admissions < 2000
+}

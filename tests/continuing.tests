@@ -87,7 +87,7 @@ test "a key that neither sketch was keeping is listed once it gains more partner
 
 type Noise = added | merged
 
-// Only a pair that sets a clear bit can get its key noticed, and here one bit in 100 is clear.
+// A key that isn't saturated is noticed only when it sets a new bit, and here one in 100 is clear.
 test "a broad latecomer is listed after noise has nearly filled the array" {
   layout = Layout { array_bits: 1 << 16, tier_bits: 1024, tiers: 12 }
   var sketch = Sketch.new(layout, shortlist_size: 3)
