@@ -91,7 +91,7 @@ pub fn Window.add(edit self, key: [u8], partner: [u8], time: Int) fails NotLive 
 
   period = time.floor_div(@period_length)
   if period > @current_period { fail :in_future }
-  first = @age_of(period, @current_period) else fail :too_old
+  first = @age_of(period) else fail :too_old
   for at in first..@periods { @spans[at].add(key, partner) }
 }
 

@@ -30,6 +30,17 @@ pub spec fn Window.is_moved_from(self, before: Window, period: Int) -> Bool {
   }
 }
 
+// Whether the spans from `lag` up to `end` have taken in the others', and the rest are as before.
+spec fn is_merged(spans: [Sketch], before: [Sketch], others: [Sketch], lag: Int, end: Int) -> Bool {
+  spans.size == before.size and every index in 0..spans.size {
+    if lag <= index < end {
+      is_union(spans[index], before[index], others[index - lag])
+    } else {
+      identical(spans[index], before[index])
+    }
+  }
+}
+
 spec fn is_union(sketch: Sketch, first: Sketch, second: Sketch) -> Bool {
   sketch.layout == first.layout
     and sketch.layout.can_take_in(second.layout)

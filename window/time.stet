@@ -17,21 +17,30 @@ fn Window.move_to_period(edit self, period: Int) {
   claim @is_moved_from(old self, period)
 
   if period <= @current_period { return }
-  steps = @age_of(@current_period, period) else @periods
+  dropped = @spans_dropped_by_move_to(period)
   shortlist_size = @shortlist_size()
-  @spans.truncate(@periods - steps)
-  @spans.replace_range(0, 0, List.filled_by(steps, _ => Sketch.new(@layout, shortlist_size)))
+  @spans.truncate(@periods - dropped)
+  @spans.replace_range(0, 0, List.filled_by(dropped, _ => Sketch.new(@layout, shortlist_size)))
   @current_period = period
 }
 
-// Returns how many periods old one period is during another, or none if it's no longer live then.
-fn Window.age_of(self, period: Int, during: Int) -> Size? {
-  require period <= during
+// A move drops one span for each period that passes, until none is left.
+fn Window.spans_dropped_by_move_to(self, period: Int) -> Size {
+  require period >= @current_period
 
-  // The two may be at opposite ends of an Int's range.
-  age = i128(during) - i128(period)
+  Int(min(periods_between(@current_period, period), @periods))
+}
+
+// Returns how many periods old a period is, or none if it's no longer live.
+fn Window.age_of(self, period: Int) -> Size? {
+  require period <= @current_period
+
+  age = periods_between(period, @current_period)
   if age < @periods { Int(age) } else { none }
 }
+
+// The two may be at opposite ends of an Int's range.
+fn periods_between(earlier: Int, later: Int) -> i128 { i128(later) - i128(earlier) }
 
 // Whether any time falls in a period. A window that was past the last time could never be moved.
 fn has_times(period: Int, length: PeriodLength) -> Bool {
