@@ -266,3 +266,13 @@ Of saving:
 
 ## What's checked at run time
 A layout's limits, a window's period length and number of periods, a span, and the position given to `has_bit`. Breaking one panics.
+
+## Working on the package
+`stet prove --thorough` proves the claims, and `stet test --thorough --scripts` runs everything here but slow/.
+
+| Where | What belongs there |
+|-|-|
+| NAME.tests, beside NAME.stet | Tests that need to see inside that module. |
+| tests/ | Tests that use the package as a caller does, with a file for each topic. What they share is in helpers.tests, and all of saving's tests are in saving.tests. |
+| test/ | Scripts that check the answers at full size. Stet looks for them under this name, and each has to take less than a minute. |
+| slow/ | Scripts that take longer, or that measure the times and memory given here. Run one by hand, as in `stet build slow/speed.stet -o tmp/speed && tmp/speed`. |

@@ -3,10 +3,9 @@
 // It's too slow for test/, so run it with `stet build`.
 import bytes
 import spread { Entry, Layout, Window }
+import ../test/wrong { Wrong }
 
 const hour = 3600
-
-data Wrong { reason: Text }
 
 fn check_list(entries: [Entry], prefix: Str) {
   if entries.size != 10 or not entries.all(entry => entry.key.starts_with(prefix)) {

@@ -2,42 +2,25 @@
 // same pairs. Time it with `stet build`, since `stet run` doesn't optimize. It takes a few minutes.
 import bytes
 import spread { Layout, Sketch, Window }
+import ./timing { Stream, micros_each }
 
 const layout = Layout { array_bits: 1 << 24 }
 const periods = 24
 
-// These are the pairs of one period. Keys that return get new partners in each period.
-data Stream { keys: Int, partners: Int, is_side_by_side: Bool, keys_return: Bool }
-
 const streams: List<Stream> = [
-  Stream { keys: 100, partners: 200, is_side_by_side: false, keys_return: false },
-  Stream { keys: 5000, partners: 1, is_side_by_side: false, keys_return: false },
+  Stream { keys: 100, partners: 200, is_side_by_side: false },
+  Stream { keys: 5000, partners: 1, is_side_by_side: false },
   Stream { keys: 1001, partners: 4, is_side_by_side: true, keys_return: true },
 ]
 
-fn Stream.pair(self, period: Int, n: Int) -> ([u8; 8], [u8; 8]) {
-  (key, partner) = if @is_side_by_side {
-    (n % @keys, n / @keys)
-  } else {
-    (n / @partners, n % @partners)
-  }
-
-  first_key = if @keys_return { 0 } else { period * @keys }
-  (u64(first_key + key).le_bytes(), u64(period * @partners + partner).le_bytes())
-}
-
-fn micros_each(start: MonotonicTime, count: Int) -> Text {
-  "{((Clock.monotonic() - start).float_seconds() * 1e6 / F64(count)).to_fixed(2)} µs"
-}
-
 fn time_pairs(stream: Stream, shortlist_size: Size) -> Window {
-  pairs = stream.keys * stream.partners
+  pairs = stream.size()
   var window = Window.new(layout, period_length: 1, periods, start: 0, shortlist_size)
   start = Clock.monotonic()
   for period in 0..periods {
     window.move_to(period)
     for n in 0..pairs {
-      (key, partner) = stream.pair(period, n)
+      (key, partner) = stream.pair(n, period)
       window.add(key, partner, period)
     }
   }
@@ -50,13 +33,13 @@ fn time_pairs(stream: Stream, shortlist_size: Size) -> Window {
 }
 
 fn time_sketch(stream: Stream, shortlist_size: Size, is_renewed: Bool) {
-  pairs = stream.keys * stream.partners
+  pairs = stream.size()
   var sketch = Sketch.new(layout, shortlist_size)
   start = Clock.monotonic()
   for period in 0..periods {
     if is_renewed { sketch = Sketch.new(layout, shortlist_size) }
     for n in 0..pairs {
-      (key, partner) = stream.pair(period, n)
+      (key, partner) = stream.pair(n, period)
       sketch.add(key, partner)
     }
   }

@@ -1,8 +1,7 @@
 // Runs one key through the whole range of the default tiers, which README.md says count well to 20
 // million partners and saturate near 60 million.
 import spread { Layout, Sketch }
-
-data Wrong { reason: Text }
+import ./wrong { Wrong }
 
 fn main() {
   var sketch = Sketch.new(Layout { array_bits: 1 << 26 }), partners = 0

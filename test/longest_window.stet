@@ -2,13 +2,12 @@
 // Each period has one passing key of 40 partners, and a scanner gains 4 partners in each.
 import bytes
 import spread { Layout, Sketch, Window }
+import ./wrong { Wrong }
 
 // The tiers are small only to keep this quick.
 const layout = Layout { array_bits: 1 << 22, tier_bits: 32, tiers: 8 }
 const periods = 256
 const last = periods + 9
-
-data Wrong { reason: Text }
 
 fn main() {
   var window = Window.new(layout, period_length: 1, periods, start: 0, shortlist_size: 1)

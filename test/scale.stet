@@ -2,6 +2,7 @@
 // million partners. It checks the answers against the true counts, and prints the time taken.
 import random
 import spread { Layout, Sketch, Spread }
+import ./wrong { Wrong }
 
 const keys = 3_000_000
 const shortlist_size = 100
@@ -10,8 +11,6 @@ const shortlist_size = 100
 fn partners_of(key: Int) -> Int { max(1_000_000 / key, 1) }
 
 fn key_bytes(key: Int) -> [u8; 8] { u64(key).le_bytes() }
-
-data Wrong { reason: Text }
 
 fn check_estimate(key: Int, found: Spread) {
   :about(estimate) = found else fail Wrong { reason: "key {key} is {found}" }
