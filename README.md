@@ -117,6 +117,19 @@ A shortlist is nearly free while there are at most twice as many keys as it hold
 
 A pair that sets no new bit, such as a repeat, took 20 to 30 ns in slow/repeats.stet. One such pair in `tier_bits` has `add` read its key's bits until it finds a clear one, to see whether the key is saturated. It's always the same pairs, and one of them took up to 120 ns when the key was nearly saturated or the array nearly overfull.
 
+### Listing a key that a merge missed
+`consider` took 30 to 65 µs a key in a sketch, and 1.3 to 1.7 ms in a window of 24 periods, with 2^24 bits and a shortlist of 100. So a million keys take a sketch up to a minute, and that window about 25 minutes.
+
+Without `consider`, a key that isn't saturated is only noticed when one of its pairs sets a new bit. So the broader it is, the more new partners it needs, and repeats don't help. slow/missed_key.stet times `consider`, and counts those new partners over 200 seeds, with the default tiers and a shortlist of 5:
+
+| The key's partners | Each listed key's | Enough in half of the runs | In 9 of 10 | Fewest and most |
+|-|-|-|-|-|
+| 4,000 | 400 | 6 | 25 | 1 to 60 |
+| 40,000 | 4,000 | 80 | 260 | 1 to 740 |
+| 400,000 | 40,000 | 900 | 2,500 | 4 to 7,000 |
+| 400,000 | 200,000 | 1,900 | 6,300 | 4 to 14,000 |
+| 4,000,000 | 400,000 | 8,300 | 36,000 | 140 to 69,000 |
+
 ## Counting only the recent past
 A window divides time into periods, and counts the pairs of the latest few. A *span* is the latest so many of those periods, and each span answers as a sketch of just its own pairs would. So a key that's modest in every hour is still listed for the day, and one that was hidden behind leaders is listed as soon as they expire.
 
